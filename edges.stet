@@ -1,0 +1,79 @@
+// The edges that divide the probabilities into bins. They are also the thresholds that a scorecard
+// can judge, so a bin is chosen by the same comparison that a user makes with a threshold.
+
+pub type Probability = F64 where 0.0 <= it <= 1.0
+
+// Each case holds the position of the edge that's wrong, counting from 0.
+pub type EdgeError = not_a_probability(Int) | out_of_order(Int)
+
+pub EdgeError is Shown {
+  fn text(self) -> Text {
+    match self {
+      :not_a_probability(index) => "the edge at index {index} isn't between 0 and 1"
+      :out_of_order(index) => "the edge at index {index} isn't greater than the one before it"
+    }
+  }
+}
+
+// Bin i holds the probabilities from edge i up to, but not including, edge i + 1. The last edge is
+// infinity, which isn't stored. So the last bin holds only 1.
+pub type Edges { pub readonly starts: List<Probability> }
+  claim @starts.size >= 2 and @starts[0] == 0.0 and @starts[@starts.size - 1] == 1.0,
+    "the edges must run from 0 to 1"
+  claim every i in 1..@starts.size { @starts[i - 1] < @starts[i] }, "the edges must increase"
+
+// Returns the given edges, along with 0 and 1 if they were left out.
+pub fn Edges.of(chosen: [F64]) -> Edges fails EdgeError {
+  claim succeeds == are_valid(chosen)
+  claim if succeeds {
+    every edge in chosen { result.starts.has(edge) }
+  }
+
+  claim if succeeds {
+    every edge in result.starts { edge == 0.0 or edge == 1.0 or chosen.has(edge) }
+  }
+
+  var starts: List<Probability> = [0.0]
+  for i, number in chosen {
+    edge = Probability.of(number) else fail :not_a_probability(i)
+    if i > 0 and edge <= chosen[i - 1] { fail :out_of_order(i) }
+    if edge > 0.0 { starts.push(edge) }
+  }
+
+  if starts[starts.size - 1] < 1.0 { starts.push(1.0) }
+  Edges { starts }
+}
+
+// Returns the edges 0, 1 / steps, 2 / steps and so on up to 1.
+pub fn Edges.evenly_spaced(steps: Int) -> Edges {
+  require steps >= 1
+
+  // A division gives the same float as the literal 0.3, where 3 * 0.1 wouldn't.
+  Edges.of(List.filled_by(steps, i => F64(i) / F64(steps))) catch _ {
+    panic("floats can tell apart as many even steps as fit in memory")
+  }
+}
+
+pub fn Edges.bin_count(self) -> Size { @starts.size }
+
+// Returns the edge that starts a bin, or infinity for the one that ends the last.
+pub fn Edges.at(self, index: Int) -> F64 {
+  require 0 <= index <= @starts.size
+
+  if index < @starts.size { @starts[index] } else { F64.infinity() }
+}
+
+pub fn Edges.bin_of(self, probability: Probability) -> Int {
+  claim 0 <= result < @starts.size
+  claim @at(result) <= probability < @at(result + 1)
+
+  // With even edges this guess is right, unless rounding has carried it across one.
+  guess = (probability * F64(@starts.size - 1)).to_int_clamped(0, @starts.size - 1)
+  if @at(guess) <= probability < @at(guess + 1) { return guess }
+  @starts.partition_point(edge => edge <= probability) - 1
+}
+
+pub spec fn are_valid(chosen: [F64]) -> Bool {
+  (every edge in chosen { 0.0 <= edge <= 1.0 })
+    and every i in 1..chosen.size { chosen[i - 1] < chosen[i] }
+}
