@@ -65,7 +65,9 @@ pub fn Edges.at(self, index: Int) -> F64 {
 
 pub fn Edges.bin_of(self, probability: Probability) -> Int {
   claim 0 <= result < @starts.size
-  claim @at(result) <= probability < @at(result + 1)
+  claim every i in 0..=@starts.size { (probability >= @at(i)) == (result >= i) }
+
+  proof edges_increase(self)
 
   // With even edges this guess is right, unless rounding has carried it across one.
   guess = (probability * F64(@starts.size - 1)).to_int_clamped(0, @starts.size - 1)
@@ -76,4 +78,10 @@ pub fn Edges.bin_of(self, probability: Probability) -> Int {
 pub spec fn are_valid(chosen: [F64]) -> Bool {
   (every edge in chosen { 0.0 <= edge <= 1.0 })
     and every i in 1..chosen.size { chosen[i - 1] < chosen[i] }
+}
+
+pub proof fn edges_increase(edges: Edges) {
+  claim every j in 0..=edges.starts.size {
+    every i in 0..j { edges.at(i) < edges.at(j) }
+  }
 }

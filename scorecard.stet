@@ -1,9 +1,106 @@
 // Judges a classifier over more cases than you can store, by counting them in fixed bins.
+//
+// A case is a predicted probability and a true outcome. It's flagged at a threshold if
+// `probability >= threshold`.
 
 pub module
 
 must only panic explicitly
 
-import ./edges
+import ./edges { Edges }
 
+pub type Probability = edges.Probability
 pub type EdgeError = edges.EdgeError
+
+// A scorecard is too full once its total would no longer fit in an Int.
+pub type CountError = not_a_probability | too_full
+
+pub CountError is Shown {
+  fn text(self) -> Text {
+    match self {
+      :not_a_probability => "a prediction must be between 0 and 1"
+      :too_full => "a scorecard can't count more than {Int.max_value()} cases"
+    }
+  }
+}
+
+pub type Count = Int where it >= 0
+
+type Bin { positives: Count, negatives: Count }
+
+pub type Scorecard {
+  edges: Edges,
+  bins: List<Bin>,
+  pub readonly positives: Count,
+  pub readonly negatives: Count,
+}
+  claim @bins.size == @edges.starts.size, "there must be a bin for each edge"
+  claim @positives == @bins.sum(bin => bin.positives)
+      and @negatives == @bins.sum(bin => bin.negatives),
+    "the totals must match the bins"
+  claim @positives + @negatives <= Int.max_value(), "there are too many cases"
+
+// Returns an empty scorecard with the edges 0, 1 / steps, 2 / steps and so on up to 1.
+pub fn Scorecard.new(steps: Int) -> Scorecard {
+  require steps >= 1
+  claim result.summarizes([])
+
+  empty(Edges.evenly_spaced(steps))
+}
+
+// Returns an empty scorecard with these edges, which must increase. 0 and 1 are always edges too.
+pub fn Scorecard.with_edges(chosen: [F64]) -> Scorecard fails EdgeError {
+  claim succeeds == edges.are_valid(chosen)
+  claim if succeeds { result.summarizes([]) }
+
+  empty(Edges.of(chosen))
+}
+
+fn empty(take edges: Edges) -> Scorecard {
+  bins = List.filled(edges.bin_count(), Bin { positives: 0, negatives: 0 })
+  Scorecard { edges, bins, positives: 0, negatives: 0 }
+}
+
+pub fn Scorecard.total(self) -> Count { @positives + @negatives }
+
+// Counts one case. A call that fails changes nothing.
+pub fn Scorecard.add(edit self, probability: F64, is_positive: Bool) fails CountError {
+  claim succeeds == (0.0 <= probability <= 1.0 and (old self).total() < Int.max_value())
+  claim if fails { identical(self, old self) }
+  claim identical(@edges, old @edges)
+  claim if succeeds {
+    every cases: List<Case> {
+      if (old self).summarizes(cases) { @summarizes(cases + [Case { probability, is_positive }]) }
+    }
+  }
+
+  prediction = Probability.of(probability) else fail :not_a_probability
+  if @total() == Int.max_value() { fail :too_full }
+
+  index = @edges.bin_of(prediction)
+  edit bin = @bins[index]
+  if is_positive {
+    bin.positives += 1
+    @positives += 1
+  } else {
+    bin.negatives += 1
+    @negatives += 1
+  }
+}
+
+// The claims compare a scorecard with the list of cases that it would be too costly to keep. These
+// definitions are never compiled.
+
+pub data Case { probability: Probability, is_positive: Bool }
+
+// Whether each bin holds just what these cases would put in it.
+pub spec fn Scorecard.summarizes(self, cases: [Case]) -> Bool {
+  every i, bin in @bins {
+    bin.positives == count_between(cases, true, @edges.at(i), @edges.at(i + 1))
+      and bin.negatives == count_between(cases, false, @edges.at(i), @edges.at(i + 1))
+  }
+}
+
+spec fn count_between(cases: [Case], is_positive: Bool, low: F64, high: F64) -> Int {
+  cases.count(case => case.is_positive == is_positive and low <= case.probability < high)
+}
