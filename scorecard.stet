@@ -13,12 +13,13 @@ pub type Probability = edges.Probability
 pub type EdgeError = edges.EdgeError
 
 // A scorecard is too full once its total would no longer fit in an Int.
-pub type CountError = not_a_probability | too_full
+pub type CountError = not_a_probability | different_edges | too_full
 
 pub CountError is Shown {
   fn text(self) -> Text {
     match self {
       :not_a_probability => "a prediction must be between 0 and 1"
+      :different_edges => "scorecards can only be merged if they have the same edges"
       :too_full => "a scorecard can't count more than {Int.max_value()} cases"
     }
   }
@@ -27,6 +28,12 @@ pub CountError is Shown {
 pub type Count = Int where it >= 0
 
 type Bin { positives: Count, negatives: Count }
+
+fn Bin.plus(self, other: Bin) -> Bin {
+  require @positives + @negatives + other.positives + other.negatives <= Int.max_value()
+
+  Bin { positives: @positives + other.positives, negatives: @negatives + other.negatives }
+}
 
 pub type Scorecard {
   edges: Edges,
@@ -86,6 +93,26 @@ pub fn Scorecard.add(edit self, probability: F64, is_positive: Bool) fails Count
     bin.negatives += 1
     @negatives += 1
   }
+}
+
+// Adds all of another scorecard's cases to this one. A call that fails changes nothing.
+pub fn Scorecard.merge(edit self, other: Scorecard) fails CountError {
+  claim succeeds
+    == (old @edges == other.edges and (old self).total() + other.total() <= Int.max_value())
+  claim if fails { identical(self, old self) }
+  claim identical(@edges, old @edges)
+  claim if succeeds {
+    every ours: List<Case>, theirs: List<Case> {
+      if (old self).summarizes(ours) and other.summarizes(theirs) { @summarizes(ours + theirs) }
+    }
+  }
+
+  if @edges != other.edges { fail :different_edges }
+  if @total() > Int.max_value() - other.total() { fail :too_full }
+
+  @bins = List.filled_by(@bins.size, i => @bins[i].plus(other.bins[i]))
+  @positives += other.positives
+  @negatives += other.negatives
 }
 
 // The claims compare a scorecard with the list of cases that it would be too costly to keep. These

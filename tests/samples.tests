@@ -1,0 +1,55 @@
+// Generated data sets for the tests, which use the package as any other program would.
+import scorecard { Case, Scorecard }
+
+// Random floats seldom tie or land on an edge, so most predictions are at or beside a tenth.
+pub type Tenths = Int where 0 <= it <= 10
+
+pub type Prediction = at(Tenths) | below(Tenths) | above(Tenths) | anywhere(scorecard.Probability)
+
+pub type Steps = Int where 1 <= it <= 20
+pub type Layout = even(Steps) | chosen(List<Prediction>)
+
+pub data Sample { layout: Layout, draws: List<(Prediction, Bool)> }
+
+fn Prediction.value(self) -> F64 {
+  match self {
+    :at(tenths) => F64(tenths) / 10.0
+    :below(tenths) => (F64(tenths) / 10.0).nextafter(0.0)
+    :above(tenths) => (F64(tenths) / 10.0).nextafter(1.0)
+    :anywhere(probability) => probability
+  }
+}
+
+fn increasing(numbers: [F64]) -> List<F64> {
+  var sorted = numbers.sorted()
+  sorted.dedup()
+  sorted
+}
+
+pub fn Sample.cases(self) -> List<Case> {
+  @draws.map(((prediction, is_positive)) => Case { probability: prediction.value(), is_positive })
+}
+
+// Returns a scorecard with this sample's layout, and these cases in place of its own.
+pub fn Sample.card_of(self, cases: [Case]) -> Scorecard {
+  var card = match @layout {
+    :even(steps) => Scorecard(steps)
+    :chosen(edges) => Scorecard.with_edges(increasing(edges.map(edge => edge.value())))
+  }
+
+  for case in cases { card.add(case.probability, case.is_positive) }
+  card
+}
+
+pub fn Sample.card(self) -> Scorecard { @card_of(@cases()) }
+
+// Counts a case many times, by doubling, so that tests can reach the largest counts.
+pub fn add_many(edit card: Scorecard, steps: Int, case: Case, times: Int) {
+  var batch = Scorecard(steps), left = times
+  batch.add(case.probability, case.is_positive)
+  while left > 0 {
+    if left % 2 == 1 { card.merge(batch) }
+    left /= 2
+    if left > 0 { batch.merge(copy batch) }
+  }
+}
