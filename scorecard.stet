@@ -9,6 +9,8 @@ must only panic explicitly
 
 import ./edges { Edges }
 
+part confusion, proofs/counting
+
 pub type Probability = edges.Probability
 pub type EdgeError = edges.EdgeError
 
@@ -130,4 +132,16 @@ pub spec fn Scorecard.summarizes(self, cases: [Case]) -> Bool {
 
 spec fn count_between(cases: [Case], is_positive: Bool, low: F64, high: F64) -> Int {
   cases.count(case => case.is_positive == is_positive and low <= case.probability < high)
+}
+
+spec fn count_below(cases: [Case], is_positive: Bool, threshold: F64) -> Int {
+  cases.count(case => case.is_positive == is_positive and case.probability < threshold)
+}
+
+spec fn count_from(cases: [Case], is_positive: Bool, threshold: F64) -> Int {
+  cases.count(case => case.is_positive == is_positive and case.probability >= threshold)
+}
+
+spec fn count_all(cases: [Case], is_positive: Bool) -> Int {
+  cases.count(case => case.is_positive == is_positive)
 }

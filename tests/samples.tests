@@ -53,3 +53,20 @@ pub fn add_many(edit card: Scorecard, steps: Int, case: Case, times: Int) {
     if left > 0 { batch.merge(copy batch) }
   }
 }
+
+// The thresholds that a scorecard should report on, worked out without it.
+pub fn Sample.thresholds(self) -> List<F64> {
+  edges = match @layout {
+    :even(steps) => List.filled_by(steps, i => F64(i) / F64(steps))
+    :chosen(chosen) => chosen.map(edge => edge.value())
+  }
+
+  increasing(edges + [0.0, 1.0, F64.infinity()])
+}
+
+pub fn card_with(steps: Int, positives: [F64], negatives: [F64]) -> Scorecard {
+  var card = Scorecard(steps)
+  for probability in positives { card.add(probability, true) }
+  for probability in negatives { card.add(probability, false) }
+  card
+}
