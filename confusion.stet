@@ -33,6 +33,10 @@ fn share(count: Count, others: Count) -> F64? {
 pub fn Scorecard.confusions(self) -> List<Confusion> {
   claim result.size == @edges.bin_count() + 1
   claim every i, row in result { row.threshold == @edges.at(i) }
+  claim result[0].false_positives == @negatives and result[0].false_negatives == 0
+  claim result.last() is some(top)
+    and top.false_positives == 0
+    and top.false_negatives == @positives
   claim every cases: List<Case> {
     if @summarizes(cases) {
       every row in result { row.is_exact_for(cases) }

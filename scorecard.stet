@@ -9,7 +9,7 @@ must only panic explicitly
 
 import ./edges { Edges }
 
-part confusion, proofs/counting
+part confusion, costs, proofs/counting
 
 pub type Probability = edges.Probability
 pub type EdgeError = edges.EdgeError

@@ -1,0 +1,58 @@
+// The threshold whose mistakes cost the least.
+part of scorecard
+
+// A whole number of any unit, such as cents or seconds, so that totals compare exactly.
+pub type Price = Int where it >= 0
+
+// What one mistake of each kind costs.
+pub data Prices { false_positive: Price, false_negative: Price }
+
+// Returns the total cost of this table's mistakes.
+pub fn Confusion.cost(self, prices: Prices) -> i128 {
+  claim result
+    == @false_positives * prices.false_positive + @false_negatives * prices.false_negative
+
+  i128(@false_positives) * prices.false_positive + i128(@false_negatives) * prices.false_negative
+}
+
+// Returns the table at the edge with the lowest total cost. If several tie, it's the highest of
+// them, which flags the fewest cases. Its threshold is infinity if it's cheapest to flag nothing.
+pub fn Scorecard.cheapest(self, prices: Prices) -> Confusion {
+  claim any i in 0..=@edges.bin_count() { @edges.at(i) == result.threshold }
+  claim every cases: List<Case> {
+    if @summarizes(cases) {
+      result.is_exact_for(cases) and every i in 0..=@edges.bin_count() {
+        result.cost(prices) <= true_cost(cases, @edges.at(i), prices)
+      }
+    }
+  }
+
+  // Following the advice is never worse than flagging nothing, or than flagging everything.
+  claim result.cost(prices) <= @positives * prices.false_negative
+  claim result.cost(prices) <= @negatives * prices.false_positive
+
+  rows = @confusions()
+  rows[last_cheapest(rows, prices)]
+}
+
+fn last_cheapest(rows: [Confusion], prices: Prices) -> Int {
+  require rows.size > 0
+  claim 0 <= result < rows.size
+  claim every row in rows { rows[result].cost(prices) <= row.cost(prices) }
+
+  var best = 0
+  for i, row in rows {
+    invariant 0 <= best < rows.size
+    invariant every j in 0..i { rows[best].cost(prices) <= rows[j].cost(prices) }
+
+    if row.cost(prices) <= rows[best].cost(prices) { best = i }
+  }
+
+  best
+}
+
+// What a threshold's mistakes would cost, counted case by case.
+pub spec fn true_cost(cases: [Case], threshold: F64, prices: Prices) -> Int {
+  count_from(cases, false, threshold) * prices.false_positive
+    + count_below(cases, true, threshold) * prices.false_negative
+}

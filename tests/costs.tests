@@ -1,0 +1,50 @@
+import scorecard { Case, Prices, Scorecard }
+import ./samples { Sample, add_many, card_with }
+
+fn bill(cases: [Case], threshold: F64, prices: Prices) -> i128 {
+  var total: i128 = 0
+  for case in cases {
+    is_flagged = case.probability >= threshold
+    if is_flagged and not case.is_positive { total += prices.false_positive }
+    if case.is_positive and not is_flagged { total += prices.false_negative }
+  }
+
+  total
+}
+
+test "no edge is cheaper, and no higher edge is as cheap" (sample: Sample, prices: Prices) {
+  best = sample.card().cheapest(prices)
+  expect sample.thresholds().has(best.threshold)
+  expect best.cost(prices) == bill(sample.cases(), best.threshold, prices)
+  for threshold in sample.thresholds() {
+    extra = bill(sample.cases(), threshold, prices) - best.cost(prices)
+    expect if threshold > best.threshold { extra > 0 } else { extra >= 0 }
+  }
+}
+
+test "the threshold moves away from the dearer mistake" {
+  card = card_with(10, positives: [0.35, 0.85], negatives: [0.15, 0.65])
+  expect card.cheapest(Prices { false_positive: 1, false_negative: 5 }).threshold == 0.3
+  expect card.cheapest(Prices { false_positive: 5, false_negative: 1 }).threshold == 0.8
+}
+
+test "a classifier that is sure and wrong is best ignored" {
+  card = card_with(10, positives: [0.0], negatives: [1.0])
+  expect card.cheapest(Prices { false_positive: 5, false_negative: 1 }).threshold == F64.infinity()
+  expect card.cheapest(Prices { false_positive: 1, false_negative: 5 }).threshold == 0.0
+}
+
+test "with no cases, or no prices, nothing is flagged" {
+  free = Prices { false_positive: 0, false_negative: 0 }
+  expect card_with(10, [0.9], [0.1]).cheapest(free).threshold == F64.infinity()
+  expect Scorecard(10).cheapest(Prices { ..free, false_negative: 1 }).threshold == F64.infinity()
+}
+
+test "the largest costs are told apart, though floats couldn't" {
+  var card = Scorecard(2)
+  add_many(edit card, 2, Case { probability: 0.5, is_positive: true }, 1 << 62)
+  add_many(edit card, 2, Case { probability: 0.5, is_positive: false }, (1 << 62) - 1)
+  prices = Prices { false_positive: Int.max_value(), false_negative: Int.max_value() }
+  expect card.cheapest(prices).threshold == 0.5
+  expect card.cheapest(prices).cost(prices) == i128(Int.max_value()) * ((1 << 62) - 1)
+}
