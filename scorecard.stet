@@ -9,7 +9,7 @@ must only panic explicitly
 
 import ./edges { Edges }
 
-part confusion, costs, proofs/counting
+part confusion, costs, ranking, proofs/counting, proofs/pairs
 
 pub type Probability = edges.Probability
 pub type EdgeError = edges.EdgeError
