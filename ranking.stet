@@ -40,6 +40,64 @@ pub fn Scorecard.pairs(self) -> Pairs {
   Pairs { all: i128(@positives) * @negatives, won, undecided }
 }
 
+// A bound is a decimal so that it can be rounded outward, exactly. The nearest float might be on
+// the wrong side of the true score.
+pub type Score = Decimal(18)
+
+const units_in_one = 1_000_000_000_000_000_000
+
+pub data Bounds { low: Score, high: Score }
+
+// Returns bounds on how often a random positive case outscores a random negative one, or none if
+// there are no cases of one kind. They hold whether a tie counts as a loss, a win or half of one.
+// They differ by the share of pairs that are in one bin, so more edges bring them closer.
+pub fn Scorecard.ranking_score(self) -> Bounds? {
+  claim (result is none) == (@positives == 0 or @negatives == 0)
+  claim every cases: List<Case> {
+    if @summarizes(cases) and result is some(bounds) { bounds.hold_for(cases) }
+  } by {
+    if @summarizes(cases) { totals_are_exact(self, cases) }
+  }
+
+  claim if result is some(bounds) { 0 <= bounds.low <= bounds.high <= 1 and @is_tight(bounds) }
+
+  pairs = @pairs()
+  if pairs.all == 0 { return none }
+  Bounds {
+    low: rounded_score(pairs.won, pairs.all, :floor),
+    high: rounded_score(pairs.won + pairs.undecided, pairs.all, :ceiling),
+  }
+}
+
+fn rounded_score(wins: i128, pairs: i128, rounding: Round) -> Score {
+  require 0 <= wins <= pairs, pairs > 0
+  claim 0 <= result <= 1
+  claim if rounding == :floor {
+    result.units * pairs <= wins * units_in_one < (result.units + 1) * pairs
+  }
+
+  claim if rounding == :ceiling {
+    (result.units - 1) * pairs < wins * units_in_one <= result.units * pairs
+  }
+
+  units = i128(units_in_one).mul_div(wins, pairs, rounding) else never
+  Score.units(Int(units))
+}
+
+// Whether low <= wins / pairs, and (wins + ties) / pairs <= high, with no rounding.
+pub spec fn Bounds.hold_for(self, cases: [Case]) -> Bool {
+  pairs = count_all(cases, true) * count_all(cases, false)
+  @low.units * pairs <= true_wins(cases) * units_in_one
+    and @high.units * pairs >= true_wins_and_ties(cases) * units_in_one
+}
+
+// Whether the bounds differ by just the share of pairs that are in one bin, and their two
+// roundings.
+pub spec fn Scorecard.is_tight(self, bounds: Bounds) -> Bool {
+  (bounds.high.units - bounds.low.units - 2) * (@positives * @negatives)
+    < @bins.sum(bin => bin.positives * bin.negatives) * units_in_one
+}
+
 // The number of pairs in which the positive case scores higher than the negative one.
 pub spec fn true_wins(cases: [Case]) -> Int {
   cases.sum(case => if case.is_positive { count_below(cases, false, case.probability) } else { 0 })

@@ -1,4 +1,4 @@
-import scorecard { Case, Pairs, Scorecard }
+import scorecard { Bounds, Case, Pairs, Scorecard }
 import ./samples { Sample, add_many, card_with }
 
 // Counts the pairs that pass a test of the positive case's score and the negative one's.
@@ -19,4 +19,43 @@ test "a pair is decided just when an edge separates its cases" (sample: Sample) 
     won: count_pairs(cases, (positive, negative) => edges.any(edge => negative < edge <= positive)),
     undecided: count_pairs(cases, (a, b) => edges.all(edge => (a < edge) == (b < edge))),
   }
+}
+
+test "the true score is within the bounds, however ties count" (sample: Sample) {
+  cases = sample.cases()
+  pairs = count_pairs(cases, (_, _) => true)
+  score = sample.card().ranking_score()
+  expect (score is none) == (pairs == 0)
+  if score is some(bounds) {
+    one = i128(10.pow(18))
+    expect i128(bounds.low.units) * pairs <= one * count_pairs(cases, (a, b) => a > b)
+    expect i128(bounds.high.units) * pairs >= one * count_pairs(cases, (a, b) => a >= b)
+  }
+}
+
+test "the bounds meet if no bin has both kinds, and say nothing if one bin has all" {
+  expect card_with(10, [0.9], [0.1]).ranking_score() == Bounds { low: 1, high: 1 }
+  expect card_with(10, [0.1], [0.9]).ranking_score() == Bounds { low: 0, high: 0 }
+  expect card_with(10, [0.19], [0.11]).ranking_score() == Bounds { low: 0, high: 1 }
+}
+
+test "the score is undefined without cases of both kinds" {
+  expect card_with(10, [], []).ranking_score() is none
+  expect card_with(10, [0.3], []).ranking_score() is none
+  expect card_with(10, [], [0.3]).ranking_score() is none
+}
+
+test "the bounds are rounded outward" {
+  expect card_with(10, [0.5], [0.1, 0.5, 0.9]).ranking_score()
+    == Bounds { low: 0.333_333_333_333_333_333, high: 0.666_666_666_666_666_667 }
+  expect card_with(10, [0.5], [0.1, 0.2, 0.9]).ranking_score()
+    == Bounds { low: 0.666_666_666_666_666_666, high: 0.666_666_666_666_666_667 }
+}
+
+test "one misranked case in a full scorecard keeps the lower bound under 1" {
+  var card = card_with(2, positives: [], negatives: [1.0])
+  add_many(edit card, 2, Case { probability: 0.5, is_positive: true }, (1 << 62) - 1)
+  add_many(edit card, 2, Case { probability: 0.0, is_positive: false }, (1 << 62) - 1)
+  expect card.total() == Int.max_value()
+  expect card.ranking_score() == Bounds { low: 0.999_999_999_999_999_999, high: 1 }
 }
