@@ -28,15 +28,13 @@ pub fn Scorecard.pairs(self) -> Pairs {
     invariant negatives_below == @bins[..i].sum(each => each.negatives)
     invariant won == won_among(@bins[..i]) and undecided == undecided_among(@bins[..i])
 
-    proof pairs_fit(@bins[..i + 1])
-    prove @bins[..i + 1].sum(each => each.positives) <= @positives
-    prove @bins[..i + 1].sum(each => each.negatives) <= @negatives
+    proof next_pairs_fit(@bins, i)
     won += i128(bin.positives) * negatives_below
     undecided += i128(bin.positives) * bin.negatives
     negatives_below += bin.negatives
   }
 
-  proof pairs_fit(@bins)
+  proof pairs_are_not_overcounted(@bins)
   Pairs { all: i128(@positives) * @negatives, won, undecided }
 }
 

@@ -9,7 +9,7 @@ must only panic explicitly
 
 import ./edges { Edges }
 
-part confusion, costs, ranking, proofs/counting, proofs/pairs
+part calibration, confusion, costs, ranking, proofs/counting, proofs/pairs
 
 pub type Probability = edges.Probability
 pub type EdgeError = edges.EdgeError
@@ -29,12 +29,18 @@ pub CountError is Shown {
 
 pub type Count = Int where it >= 0
 
-type Bin { positives: Count, negatives: Count }
+type Bin { positives: Count, negatives: Count, predicted_ticks: i128 }
+  claim 0 <= @predicted_ticks <= (@positives + @negatives) * ticks_in_one,
+    "the predictions must average between 0 and 1"
 
 fn Bin.plus(self, other: Bin) -> Bin {
   require @positives + @negatives + other.positives + other.negatives <= Int.max_value()
 
-  Bin { positives: @positives + other.positives, negatives: @negatives + other.negatives }
+  Bin {
+    positives: @positives + other.positives,
+    negatives: @negatives + other.negatives,
+    predicted_ticks: @predicted_ticks + other.predicted_ticks,
+  }
 }
 
 pub type Scorecard {
@@ -66,7 +72,7 @@ pub fn Scorecard.with_edges(chosen: [F64]) -> Scorecard fails EdgeError {
 }
 
 fn empty(take edges: Edges) -> Scorecard {
-  bins = List.filled(edges.bin_count(), Bin { positives: 0, negatives: 0 })
+  bins = List.filled(edges.bin_count(), Bin { positives: 0, negatives: 0, predicted_ticks: 0 })
   Scorecard { edges, bins, positives: 0, negatives: 0 }
 }
 
@@ -95,6 +101,8 @@ pub fn Scorecard.add(edit self, probability: F64, is_positive: Bool) fails Count
     bin.negatives += 1
     @negatives += 1
   }
+
+  bin.predicted_ticks += ticks(prediction)
 }
 
 // Adds all of another scorecard's cases to this one. A call that fails changes nothing.
@@ -115,6 +123,13 @@ pub fn Scorecard.merge(edit self, other: Scorecard) fails CountError {
   @bins = List.filled_by(@bins.size, i => @bins[i].plus(other.bins[i]))
   @positives += other.positives
   @negatives += other.negatives
+  prove every ours: List<Case>, theirs: List<Case> {
+    if (old self).summarizes(ours) and other.summarizes(theirs) { @summarizes(ours + theirs) }
+  } by {
+    if (old self).summarizes(ours) and other.summarizes(theirs) {
+      summaries_add(old self, other, self, ours, theirs)
+    }
+  }
 }
 
 // The claims compare a scorecard with the list of cases that it would be too costly to keep. These
@@ -124,10 +139,13 @@ pub data Case { probability: Probability, is_positive: Bool }
 
 // Whether each bin holds just what these cases would put in it.
 pub spec fn Scorecard.summarizes(self, cases: [Case]) -> Bool {
-  every i, bin in @bins {
-    bin.positives == count_between(cases, true, @edges.at(i), @edges.at(i + 1))
-      and bin.negatives == count_between(cases, false, @edges.at(i), @edges.at(i + 1))
-  }
+  every i, bin in @bins { bin.holds(cases, @edges.at(i), @edges.at(i + 1)) }
+}
+
+spec fn Bin.holds(self, cases: [Case], low: F64, high: F64) -> Bool {
+  @positives == count_between(cases, true, low, high)
+    and @negatives == count_between(cases, false, low, high)
+    and @predicted_ticks == ticks_between(cases, low, high)
 }
 
 spec fn count_between(cases: [Case], is_positive: Bool, low: F64, high: F64) -> Int {

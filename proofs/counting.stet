@@ -65,3 +65,53 @@ proof fn every_table_is_exact(card: Scorecard, cases: [Case], rows: [Confusion])
   require card.summarizes(cases), every i, row in rows { card.is_table_at(i, row) }
   claim every i, row in rows { row.is_exact_for(cases) } by { table_is_exact(card, cases, i, row) }
 }
+
+proof fn tallies_join(ours: [Case], theirs: [Case], low: F64, high: F64) {
+  claim every is_positive: Bool {
+    count_between(ours + theirs, is_positive, low, high)
+      == count_between(ours, is_positive, low, high) + count_between(theirs, is_positive, low, high)
+  }
+
+  claim ticks_between(ours + theirs, low, high)
+    == ticks_between(ours, low, high) + ticks_between(theirs, low, high)
+}
+
+proof fn summaries_add(a: Scorecard, b: Scorecard, both: Scorecard, ours: [Case], theirs: [Case]) {
+  require a.summarizes(ours), b.summarizes(theirs)
+  require a.edges == b.edges, identical(both.edges, a.edges)
+  require every i, bin in both.bins {
+    bin.positives == a.bins[i].positives + b.bins[i].positives
+      and bin.negatives == a.bins[i].negatives + b.bins[i].negatives
+      and bin.predicted_ticks == a.bins[i].predicted_ticks + b.bins[i].predicted_ticks
+  }
+
+  claim both.summarizes(ours + theirs)
+
+  prove every i, bin in both.bins {
+    bin.holds(ours + theirs, a.edges.at(i), a.edges.at(i + 1))
+  } by {
+    tallies_join(ours, theirs, a.edges.at(i), a.edges.at(i + 1))
+    prove b.edges.at(i) == a.edges.at(i) and b.edges.at(i + 1) == a.edges.at(i + 1)
+    equal_edges_hold_the_same(
+      b.bins[i],
+      theirs,
+      b.edges.at(i),
+      b.edges.at(i + 1),
+      a.edges.at(i),
+      a.edges.at(i + 1),
+    )
+  }
+}
+
+// Equal floats needn't be identical, since 0.0 == -0.0.
+proof fn equal_edges_hold_the_same(
+  bin: Bin,
+  cases: [Case],
+  low: F64,
+  high: F64,
+  other_low: F64,
+  other_high: F64,
+) {
+  require bin.holds(cases, low, high), low == other_low, high == other_high
+  claim bin.holds(cases, other_low, other_high)
+}

@@ -10,13 +10,27 @@ spec fn won_among(bins: [Bin]) -> Int {
 
 spec fn undecided_among(bins: [Bin]) -> Int { bins.sum(bin => bin.positives * bin.negatives) }
 
-proof fn pairs_fit(bins: [Bin]) {
+proof fn pairs_are_not_overcounted(bins: [Bin]) {
   decreases bins.size
   claim won_among(bins) >= 0 and undecided_among(bins) >= 0
   claim won_among(bins) + undecided_among(bins)
     <= bins.sum(bin => bin.positives) * bins.sum(bin => bin.negatives)
 
-  if bins.size > 0 { pairs_fit(bins[..bins.size - 1]) }
+  if bins.size > 0 { pairs_are_not_overcounted(bins[..bins.size - 1]) }
+}
+
+proof fn next_pairs_fit(bins: [Bin], index: Int) {
+  require 0 <= index < bins.size
+  require bins.sum(bin => bin.positives) <= Int.max_value(),
+    bins.sum(bin => bin.negatives) <= Int.max_value()
+  claim 0 <= won_among(bins[..index + 1]) <= 1 << 126
+  claim 0
+    <= undecided_among(bins[..index]) + bins[index].positives * bins[index].negatives
+    <= 1 << 126
+
+  pairs_are_not_overcounted(bins[..index + 1])
+  prove bins[..index + 1].sum(bin => bin.positives) <= Int.max_value()
+  prove bins[..index + 1].sum(bin => bin.negatives) <= Int.max_value()
 }
 
 // The wins of just the positive cases that are below an edge, against all of `others`.

@@ -1,0 +1,71 @@
+// How the predictions in each bin compare with what happened.
+part of scorecard
+
+// Predictions are added up as whole numbers of ticks. A sum of floats would drift over a long
+// stream, and would depend on the order in which scorecards were merged.
+const ticks_in_one = 1 << 62
+
+fn ticks(probability: Probability) -> Int {
+  claim 0 <= result <= ticks_in_one
+  claim (F64(result) / ticks_in_one - probability).abs() <= 1e-15
+
+  (probability * ticks_in_one).to_int(0, ticks_in_one) else never
+}
+
+// The cases with `low <= probability < high`. Both rates are none if there aren't any.
+pub data Calibration {
+  low: F64,
+  high: F64,
+  count: Count,
+  // The mean of their predictions.
+  predicted: F64?,
+  // The share of them that were positive.
+  observed: F64?,
+}
+
+// Returns a row for each bin, from the lowest up. The last has the predictions of exactly 1.
+pub fn Scorecard.calibration(self) -> List<Calibration> {
+  claim result.size == @edges.bin_count()
+  claim every i, row in result { row.low == @edges.at(i) and row.high == @edges.at(i + 1) }
+  claim every cases: List<Case> {
+    if @summarizes(cases) {
+      every row in result { row.describes(cases) }
+    }
+  }
+
+  List.filled_by(@bins.size, i => @bins[i].calibration(@edges.at(i), @edges.at(i + 1)))
+}
+
+fn Bin.calibration(self, low: F64, high: F64) -> Calibration {
+  require @positives + @negatives <= Int.max_value()
+  claim identical(result.low, low) and identical(result.high, high)
+  claim every cases: List<Case> {
+    if @holds(cases, low, high) { result.describes(cases) }
+  }
+
+  count = @positives + @negatives
+  Calibration {
+    low,
+    high,
+    count,
+    predicted: if count == 0 { none } else { F64(@predicted_ticks / count) / ticks_in_one },
+    observed: share(@positives, @negatives),
+  }
+}
+
+// Whether this row is about just the cases between its edges.
+pub spec fn Calibration.describes(self, cases: [Case]) -> Bool {
+  positives = count_between(cases, true, @low, @high)
+  negatives = count_between(cases, false, @low, @high)
+  @count == positives + negatives
+    and is_share(@observed, positives, negatives)
+    and if @predicted is some(mean) {
+      @count > 0 and mean == F64(ticks_between(cases, @low, @high) / @count) / ticks_in_one
+    } else {
+      @count == 0
+    }
+}
+
+spec fn ticks_between(cases: [Case], low: F64, high: F64) -> Int {
+  cases.sum(case => if low <= case.probability < high { ticks(case.probability) } else { 0 })
+}

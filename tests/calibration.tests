@@ -1,0 +1,35 @@
+import math
+import scorecard { Calibration, Case, Scorecard }
+import ./samples { Sample, add_many, card_with }
+
+test "each row is what keeping every case would give" (sample: Sample) {
+  edges = sample.thresholds()
+  rows = sample.card().calibration()
+  expect rows.size == edges.size - 1
+  for i, row in rows {
+    cases = sample.cases().filter(case => edges[i] <= case.probability < edges[i + 1])
+    expect (row.low, row.high, row.count) == (edges[i], edges[i + 1], cases.size)
+    if cases.is_empty() {
+      expect row.predicted is none and row.observed is none
+    } else {
+      mean = math.exact_sum(cases.map(case => case.probability)) / F64(cases.size)
+      expect row.predicted is some(predicted) and (predicted - mean).abs() <= 1e-15 * mean + 5e-19
+      expect row.observed == F64(cases.count(case => case.is_positive)) / F64(cases.size)
+    }
+  }
+}
+
+test "the predicted rate is the mean prediction, and not the middle of the bin" {
+  expect card_with(2, positives: [0.5, 1.0], negatives: [0.5, 0.5, 0.75]).calibration() == [
+    Calibration { low: 0.0, high: 0.5, count: 0, predicted: none, observed: none },
+    Calibration { low: 0.5, high: 1.0, count: 4, predicted: 0.5625, observed: 0.25 },
+    Calibration { low: 1.0, high: F64.infinity(), count: 1, predicted: 1.0, observed: 1.0 },
+  ]
+}
+
+test "the mean doesn't drift, however many cases there are" {
+  probability = each(0.001, 0.1, 0.7, 0.9999999999999999, 1.0)
+  var card = Scorecard(1)
+  add_many(edit card, 1, Case { probability, is_positive: true }, each(3, Int.max_value()))
+  expect card.calibration().filter_map(row => row.predicted) == [probability]
+}
