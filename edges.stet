@@ -1,6 +1,8 @@
 // The edges that divide the probabilities into bins. They are also the thresholds that a scorecard
 // can judge, so a bin is chosen by the same comparison that a user makes with a threshold.
 
+import json { Json }
+
 pub type Probability = F64 where 0.0 <= it <= 1.0
 
 // Each case holds the position of the edge that's wrong, counting from 0.
@@ -21,6 +23,8 @@ pub type Edges { pub readonly starts: List<Probability> }
   claim @starts.size >= 2 and @starts[0] == 0.0 and @starts[@starts.size - 1] == 1.0,
     "the edges must run from 0 to 1"
   claim every i in 1..@starts.size { @starts[i - 1] < @starts[i] }, "the edges must increase"
+
+pub Edges is Json
 
 // Returns the given edges, along with 0 and 1 if they were left out.
 pub fn Edges.of(chosen: [F64]) -> Edges fails EdgeError {

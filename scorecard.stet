@@ -7,6 +7,7 @@ pub module
 
 must only panic explicitly
 
+import json { Json }
 import ./edges { Edges }
 
 part calibration, confusion, costs, ranking, proofs/counting, proofs/pairs
@@ -54,6 +55,11 @@ pub type Scorecard {
       and @negatives == @bins.sum(bin => bin.negatives),
     "the totals must match the bins"
   claim @positives + @negatives <= Int.max_value(), "there are too many cases"
+
+// A scorecard can be saved, or sent to be merged elsewhere. One that's read is tested against the
+// claims above. Its field names are the format, so renaming one would orphan what users have saved.
+pub Scorecard is Json
+pub Bin is Json
 
 // Returns an empty scorecard with the edges 0, 1 / steps, 2 / steps and so on up to 1.
 pub fn Scorecard.new(steps: Int) -> Scorecard {
@@ -130,6 +136,11 @@ pub fn Scorecard.merge(edit self, other: Scorecard) fails CountError {
       summaries_add(old self, other, self, ours, theirs)
     }
   }
+}
+
+// A scorecard that's saved reads back exactly as it was.
+pub proof fn reads_back(card: Scorecard) {
+  claim identical(json.try_decode<Scorecard>(json.encode(card)), some(card))
 }
 
 // The claims compare a scorecard with the list of cases that it would be too costly to keep. These
