@@ -73,6 +73,9 @@ pub fn Scorecard.new(steps: Int) -> Scorecard {
 pub fn Scorecard.with_edges(chosen: [F64]) -> Scorecard fails EdgeError {
   claim succeeds == edges.are_valid(chosen)
   claim if succeeds { result.summarizes([]) }
+  claim if succeeds {
+    every edge in chosen { result.edges.starts.has(edge) }
+  }
 
   empty(Edges.of(chosen))
 }
