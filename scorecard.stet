@@ -101,16 +101,12 @@ pub fn Scorecard.add(edit self, probability: F64, is_positive: Bool) fails Count
   prediction = Probability.of(probability) else fail :not_a_probability
   if @total() == Int.max_value() { fail :too_full }
 
-  index = @edges.bin_of(prediction)
-  edit bin = @bins[index]
-  if is_positive {
-    bin.positives += 1
-    @positives += 1
-  } else {
-    bin.negatives += 1
-    @negatives += 1
-  }
-
+  // Outcomes are hard for a processor to predict, so this doesn't branch on them.
+  edit bin = @bins[@edges.bin_of(prediction)]
+  @positives += Int(is_positive)
+  @negatives += Int(not is_positive)
+  bin.positives += Int(is_positive)
+  bin.negatives += Int(not is_positive)
   bin.predicted_ticks += ticks(prediction)
 }
 
