@@ -42,7 +42,7 @@ fn last_cheapest(rows: [Confusion], prices: Prices) -> Int {
 
   var best = 0
   for i, row in rows {
-    invariant 0 <= best < rows.size
+    // The best so far is no dearer than any row that's been seen.
     invariant every j in 0..i { rows[best].cost(prices) <= rows[j].cost(prices) }
 
     if row.cost(prices) <= rows[best].cost(prices) { best = i }

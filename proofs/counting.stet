@@ -48,7 +48,7 @@ pub proof fn totals_are_exact(card: Scorecard, cases: [Case]) {
 
   bins_add_up(card, cases, card.bins.size)
   all_are_below_infinity(cases, true)
-  all_are_below_infinity(cases, false)
+  all_are_below_infinity(cases, false)  // The same goes for the negative cases.
 }
 
 proof fn table_is_exact(card: Scorecard, cases: [Case], index: Int, row: Confusion) {
@@ -66,16 +66,6 @@ proof fn every_table_is_exact(card: Scorecard, cases: [Case], rows: [Confusion])
   claim every i, row in rows { row.is_exact_for(cases) } by { table_is_exact(card, cases, i, row) }
 }
 
-proof fn tallies_join(ours: [Case], theirs: [Case], low: F64, high: F64) {
-  claim every is_positive: Bool {
-    count_between(ours + theirs, is_positive, low, high)
-      == count_between(ours, is_positive, low, high) + count_between(theirs, is_positive, low, high)
-  }
-
-  claim ticks_between(ours + theirs, low, high)
-    == ticks_between(ours, low, high) + ticks_between(theirs, low, high)
-}
-
 proof fn summaries_add(a: Scorecard, b: Scorecard, both: Scorecard, ours: [Case], theirs: [Case]) {
   require a.summarizes(ours), b.summarizes(theirs)
   require a.edges == b.edges, identical(both.edges, a.edges)
@@ -90,8 +80,6 @@ proof fn summaries_add(a: Scorecard, b: Scorecard, both: Scorecard, ours: [Case]
   prove every i, bin in both.bins {
     bin.holds(ours + theirs, a.edges.at(i), a.edges.at(i + 1))
   } by {
-    tallies_join(ours, theirs, a.edges.at(i), a.edges.at(i + 1))
-    prove b.edges.at(i) == a.edges.at(i) and b.edges.at(i + 1) == a.edges.at(i + 1)
     equal_edges_hold_the_same(
       b.bins[i],
       theirs,

@@ -29,6 +29,8 @@ proof fn next_pairs_fit(bins: [Bin], index: Int) {
     <= 1 << 126
 
   pairs_are_not_overcounted(bins[..index + 1])
+
+  // The pairs are at most the product of these two, which each fit in an Int.
   prove bins[..index + 1].sum(bin => bin.positives) <= Int.max_value()
   prove bins[..index + 1].sum(bin => bin.negatives) <= Int.max_value()
 }
