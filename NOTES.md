@@ -13,3 +13,10 @@
 5. No edge would have cost me less than the one that's recommended.
 6. A ratio is undefined exactly when its denominator is empty. I never get a NaN, or a 0 that stands for "no data".
 7. Calibration compares what was really predicted in a bin with what really happened there.
+
+## Other rules
+- A scorecard with no cases still gives a recommendation. Every edge ties at no cost, so it's to flag nothing.
+- Edges that repeat or are out of order are refused, and not sorted.
+- Scorecards merge if their edges are equal, whether they were made by `Scorecard(steps)` or `with_edges`.
+- Merging the same scorecard twice counts its cases twice.
+- A prediction or an edge of -0.0 is taken as 0.

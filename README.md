@@ -1,3 +1,69 @@
 # scorecard
+Judges a classifier, such as a spam filter or a defect detector, over more cases than you can store. Each case is a predicted probability and a true outcome, and is counted in a fixed bin. From the bins you get confusion tables, calibration, bounds on the ranking score (ROC AUC) and the cheapest threshold.
 
-Judges a classifier over more cases than you can store, by counting them in fixed bins.
+Add it to a program with `stet add DIR local/scorecard`, where DIR is this folder.
+
+```stet
+import local/scorecard { Prices, Scorecard }
+
+fn main() {
+  var card = Scorecard(10)  // The edges are 0, 0.1, 0.2 and so on up to 1.
+  for probability in [0.95, 0.72, 0.35] { card.add(probability, is_positive: true) }
+  for probability in [0.05, 0.31, 0.64] { card.add(probability, is_positive: false) }
+
+  prices = Prices { false_positive: 5, false_negative: 1 }
+  best = card.cheapest(prices)
+  Console.print("flag from {best.threshold}, at a cost of {best.cost(prices)}")
+  if best.recall() is some(recall) { Console.print("recall {recall.to_fixed(2)}") }
+  if card.ranking_score() is some(score) { Console.print("AUC {score.low} to {score.high}") }
+}
+```
+```
+flag from 0.7, at a cost of 1
+recall 0.67
+AUC 0.777777777777777777 to 0.888888888888888889
+```
+demo/main.stet is a longer program, which merges the scorecards of two servers and prints every report. Build it with `stet build demo/main.stet -o tmp/demo`, and run tmp/demo.
+
+## Calls
+A case is *flagged* when `probability >= threshold`. Every scorecard has the edges 0, 1 and infinity, so its thresholds run from flagging everything to flagging nothing. A bin runs from one edge up to, but not including, the next, so predictions of exactly 1 have their own.
+
+| Call | What it does |
+|-|-|
+| `Scorecard(steps)` | Starts with even edges from 0 to 1. `steps` is at least 1. |
+| `Scorecard.with_edges([0.9, 0.99, 0.999])` | Starts with your own edges. It fails unless they're increasing probabilities. |
+| `add(probability, is_positive)` | Counts a case. It fails for a NaN, or a number outside 0 to 1. |
+| `merge(other)` | Adds another scorecard's cases. It fails unless their edges are the same. |
+| `total()`, `positives`, `negatives` | Say how many cases there are. `add` and `merge` fail rather than pass 2^63 - 1. |
+| `confusions()` | Returns a table for each edge, with its `threshold`, its four counts, `precision()`, `recall()` and `cost(prices)`. |
+| `confusion_at(threshold)` | Returns one of those tables, or none if the threshold isn't an edge. |
+| `cheapest(prices)` | Returns the table with the lowest cost. Prices are whole numbers from 0 up, in any unit. |
+| `calibration()` | Returns a row for each bin, with its `count`, the mean `predicted` rate and the `observed` one. |
+| `ranking_score()` | Returns `low` and `high` bounds on how often a positive case outscores a negative one. They're Decimals, rounded outward, and more edges bring them closer. |
+| `pairs()` | Returns the exact counts behind those bounds. |
+| `json.encode(card)`, `json.decode<Scorecard>(text)` | Save a scorecard, or send it to be merged, and read it back. |
+
+A ratio with an empty denominator is undefined, which is `none`.
+
+Memory depends only on the number of edges. With a thousand, `add` takes about 12 ns if they're even and 30 ns if they aren't, and a report takes under 0.1 ms.
+
+## What's proved
+The proofs compare a scorecard with the list of all the cases that were added or merged into it. They cover up to 2^48 cases, and tests try a few scorecards that are larger.
+- Each case is counted once, in its bin, and a merged scorecard holds the cases of both. `add` and `merge` fail only for the reasons above, and then change nothing.
+- All four counts are exact, at every edge.
+- The true ranking score is within the bounds, whether a tie counts as a loss, a win or half of one. Apart from rounding in the last place, they differ by no more than the share of pairs whose cases are in one bin.
+- No edge costs less than the recommended one, and nor does flagging everything or nothing.
+- Precision, recall, both calibration rates and the ranking score are undefined exactly when their denominators are empty. Precision, recall and the observed rate are otherwise the right counts divided as floats.
+- A bin's predicted rate is worked out from just its own cases, each rounded by no more than 1e-15.
+- A scorecard reads back from JSON as it was written.
+- No count or cost overflows.
+
+## What's only tested
+The tests also compare every report with one that's worked out from a kept list of cases.
+- The edges of `Scorecard(steps)` are the floats that you'd type, such as 0.3.
+- The predicted rate is the true mean to about 15 digits or 18 decimal places, whichever is coarser, and doesn't drift as cases pile up.
+- If edges tie for cheapest, the highest is recommended.
+
+## What's checked at run time
+- Reading JSON fails unless the edges are in order and the counts add up.
+- A negative price, or fewer than 1 step, is the caller's mistake, and panics.
