@@ -89,6 +89,7 @@ pub fn Scorecard.total(self) -> Count { @positives + @negatives }
 
 // Counts one case. A call that fails changes nothing.
 pub fn Scorecard.add(edit self, probability: F64, is_positive: Bool) fails CountError {
+  claim never panics
   claim succeeds == (0.0 <= probability <= 1.0 and (old self).total() < Int.max_value())
   claim if fails { identical(self, old self) }
   claim identical(@edges, old @edges)
