@@ -26,6 +26,8 @@ pub fn Confusion.recall(self) -> F64? {
 }
 
 fn share(count: Count, others: Count) -> F64? {
+  claim is_share(result, count, others)
+
   if count == 0 and others == 0 { none } else { F64(count) / (F64(count) + F64(others)) }
 }
 

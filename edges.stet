@@ -79,6 +79,15 @@ pub fn Edges.bin_of(self, probability: Probability) -> Int {
   @starts.partition_point(edge => edge <= probability) - 1
 }
 
+// Returns the highest probability in the bin that ends at this edge.
+pub fn highest_below(edge: F64) -> Probability {
+  require edge > 0.0
+  claim every probability: Probability { (probability < edge) == (probability <= result) }
+  claim result < edge
+
+  if edge > 1.0 { 1.0 } else { edge.nextafter(0.0) }
+}
+
 pub spec fn are_valid(chosen: [F64]) -> Bool {
   (every edge in chosen { 0.0 <= edge <= 1.0 })
     and every i in 1..chosen.size { chosen[i - 1] < chosen[i] }

@@ -8,7 +8,7 @@ pub module
 must only panic explicitly
 
 import json { Json }
-import ./edges { Edges }
+import ./edges { Edges, highest_below }
 
 part calibration, confusion, costs, ranking, proofs/counting, proofs/pairs
 

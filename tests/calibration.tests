@@ -14,6 +14,7 @@ test "each row is what keeping every case would give" (sample: Sample) {
     } else {
       mean = math.exact_sum(cases.map(case => case.probability)) / F64(cases.size)
       expect row.predicted is some(predicted) and (predicted - mean).abs() <= 1e-15 * mean + 5e-19
+      expect row.predicted is some(rate) and row.low <= rate < row.high
       expect row.observed == F64(cases.count(case => case.is_positive)) / F64(cases.size)
     }
   }
@@ -32,4 +33,21 @@ test "the mean doesn't drift, however many cases there are" {
   var card = Scorecard(1)
   add_many(edit card, 1, Case { probability, is_positive: true }, each(3, Int.max_value()))
   expect card.calibration().filter_map(row => row.predicted) == [probability]
+}
+
+test "a small prediction at an edge isn't reported as being below it" {
+  row = card_with(10_000, positives: [0.0001], negatives: []).calibration()[1]
+  expect (row.low, row.high, row.predicted) == (0.0001, 0.0002, some(0.0001))
+}
+
+test "the predicted rate stays in its bin, at either end and however narrow the bin is" {
+  low = each(5e-324, 1e-300, 1e-19, 3e-19, 1e-9, 0.0001, 0.3, 0.9999999999999999)
+  high = each(low.nextafter(1.0), min(2.0 * low, 1.0), 1.0)
+  var card = Scorecard.with_edges([low, high])
+  probability = each(low, high.nextafter(0.0))
+  for _ in 0..each(1, 3) { card.add(probability, true) }
+
+  expect card.calibration()[1].predicted is some(predicted)
+    and low <= predicted < high
+    and (predicted - probability).abs() <= 5e-19
 }
