@@ -65,5 +65,5 @@ The tests also compare every report with one that's worked out from a kept list 
 - If edges tie for cheapest, the highest is recommended.
 
 ## What's checked at run time
-- Reading JSON fails unless the edges are in order and the counts add up.
+- Reading JSON fails unless the edges are in order, the counts add up, and each bin's predictions average between its edges.
 - A negative price, or fewer than 1 step, is the caller's mistake, and panics.

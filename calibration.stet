@@ -12,6 +12,17 @@ fn ticks(probability: Probability) -> Int {
   (probability * ticks_in_one).to_int(0, ticks_in_one) else never
 }
 
+// Whether a bin's sum is from what its cases would give if they were all as low as it allows, to
+// what they'd give if they were all as high.
+spec fn Bin.fits_between(self, low: F64, high: F64) -> Bool {
+  opaque
+
+  count = @positives + @negatives
+  0.0 <= low <= 1.0
+    and low < high
+    and count * ticks(low) <= @predicted_ticks <= count * ticks(highest_below(high))
+}
+
 // The cases with `low <= probability < high`. Both rates are none if there aren't any.
 pub data Calibration {
   low: F64,

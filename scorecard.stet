@@ -10,7 +10,7 @@ must only panic explicitly
 import json { Json }
 import ./edges { Edges, highest_below }
 
-part calibration, confusion, costs, ranking, proofs/counting, proofs/pairs
+part calibration, confusion, costs, ranking, proofs/counting, proofs/fitting, proofs/pairs
 
 pub type Probability = edges.Probability
 pub type EdgeError = edges.EdgeError
@@ -55,6 +55,8 @@ pub type Scorecard {
       and @negatives == @bins.sum(bin => bin.negatives),
     "the totals must match the bins"
   claim @positives + @negatives <= Int.max_value(), "there are too many cases"
+  claim every i, bin in @bins { bin.fits_between(@edges.at(i), @edges.at(i + 1)) },
+    "each bin's predictions must be between its edges"
 
 // A scorecard can be saved, or sent to be merged elsewhere. One that's read is tested against the
 // claims above. Its field names are the format, so renaming one would orphan what users have saved.
@@ -103,12 +105,14 @@ pub fn Scorecard.add(edit self, probability: F64, is_positive: Bool) fails Count
   if @total() == Int.max_value() { fail :too_full }
 
   // Outcomes are hard for a processor to predict, so this doesn't branch on them.
-  edit bin = @bins[@edges.bin_of(prediction)]
+  index = @edges.bin_of(prediction)
+  edit bin = @bins[index]
   @positives += Int(is_positive)
   @negatives += Int(not is_positive)
   bin.positives += Int(is_positive)
   bin.negatives += Int(not is_positive)
   bin.predicted_ticks += ticks(prediction)
+  proof one_more_fits(old @bins[index], bin, prediction, @edges.at(index), @edges.at(index + 1))
 }
 
 // Adds all of another scorecard's cases to this one. A call that fails changes nothing.
@@ -129,6 +133,7 @@ pub fn Scorecard.merge(edit self, other: Scorecard) fails CountError {
   @bins = List.filled_by(@bins.size, i => @bins[i].plus(other.bins[i]))
   @positives += other.positives
   @negatives += other.negatives
+  proof sums_fit(old self, other, @bins)
   prove every ours: List<Case>, theirs: List<Case> {
     if (old self).summarizes(ours) and other.summarizes(theirs) { @summarizes(ours + theirs) }
   } by {

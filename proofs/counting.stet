@@ -66,15 +66,16 @@ proof fn every_table_is_exact(card: Scorecard, cases: [Case], rows: [Confusion])
   claim every i, row in rows { row.is_exact_for(cases) } by { table_is_exact(card, cases, i, row) }
 }
 
+spec fn Bin.is_sum_of(self, a: Bin, b: Bin) -> Bool {
+  @positives == a.positives + b.positives
+    and @negatives == a.negatives + b.negatives
+    and @predicted_ticks == a.predicted_ticks + b.predicted_ticks
+}
+
 proof fn summaries_add(a: Scorecard, b: Scorecard, both: Scorecard, ours: [Case], theirs: [Case]) {
   require a.summarizes(ours), b.summarizes(theirs)
   require a.edges == b.edges, identical(both.edges, a.edges)
-  require every i, bin in both.bins {
-    bin.positives == a.bins[i].positives + b.bins[i].positives
-      and bin.negatives == a.bins[i].negatives + b.bins[i].negatives
-      and bin.predicted_ticks == a.bins[i].predicted_ticks + b.bins[i].predicted_ticks
-  }
-
+  require every i, bin in both.bins { bin.is_sum_of(a.bins[i], b.bins[i]) }
   claim both.summarizes(ours + theirs)
 
   prove every i, bin in both.bins {

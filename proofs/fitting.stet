@@ -1,0 +1,56 @@
+// Why adding and merging keep each bin's predictions between its edges, so that reading JSON can
+// insist on it without refusing a scorecard that was really counted.
+part of scorecard
+
+proof fn ticks_keep_order(a: Probability, b: Probability) {
+  require a <= b
+  claim ticks(a) <= ticks(b)
+
+  truncating_keeps_order(a * ticks_in_one, b * ticks_in_one)
+}
+
+proof fn truncating_keeps_order(a: F64, b: F64) {
+  require 0.0 <= a <= b <= F64(ticks_in_one)
+  claim a.to_int(0, ticks_in_one) is some(lower)
+    and b.to_int(0, ticks_in_one) is some(higher)
+    and lower <= higher
+}
+
+proof fn one_more_fits(before: Bin, after: Bin, probability: Probability, low: F64, high: F64) {
+  require before.fits_between(low, high), low <= probability < high
+  require after.positives + after.negatives == before.positives + before.negatives + 1
+  require after.predicted_ticks == before.predicted_ticks + ticks(probability)
+  claim after.fits_between(low, high)
+
+  ticks_keep_order(low, probability)
+  ticks_keep_order(probability, highest_below(high))
+}
+
+// Equal floats needn't be identical, since 0.0 == -0.0.
+proof fn equal_edges_fit_the_same(bin: Bin, low: F64, high: F64, other_low: F64, other_high: F64) {
+  require bin.fits_between(low, high), low == other_low, high == other_high
+  claim bin.fits_between(other_low, other_high)
+
+  ticks_keep_order(other_low, low)
+  ticks_keep_order(highest_below(high), highest_below(other_high))
+}
+
+proof fn sum_fits(a: Bin, b: Bin, both: Bin, low: F64, high: F64) {
+  require a.fits_between(low, high), b.fits_between(low, high), both.is_sum_of(a, b)
+  claim both.fits_between(low, high)
+}
+
+proof fn sums_fit(a: Scorecard, b: Scorecard, bins: [Bin]) {
+  require a.edges == b.edges, bins.size == a.bins.size
+  require every i, bin in bins { bin.is_sum_of(a.bins[i], b.bins[i]) }
+  claim every i, bin in bins { bin.fits_between(a.edges.at(i), a.edges.at(i + 1)) } by {
+    equal_edges_fit_the_same(
+      b.bins[i],
+      b.edges.at(i),
+      b.edges.at(i + 1),
+      a.edges.at(i),
+      a.edges.at(i + 1),
+    )
+    sum_fits(a.bins[i], b.bins[i], bin, a.edges.at(i), a.edges.at(i + 1))
+  }
+}
