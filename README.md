@@ -49,6 +49,7 @@ Memory depends only on the number of edges. With a thousand, `add` takes about 1
 
 ## What's proved
 The proofs compare a scorecard with the list of all the cases that were added or merged into it. They cover up to 2^48 cases, and tests try a few scorecards that are larger.
+- `Scorecard(steps)` has just the edges i / steps, for i from 0 to `steps`, and infinity. `with_edges` has just yours, 0, 1 and infinity, and fails only for the reasons above.
 - Each case is counted once, in its bin, and a merged scorecard holds the cases of both. `add` and `merge` fail only for the reasons above, and then change nothing.
 - All four counts are exact, at every edge.
 - The true ranking score is within the bounds, whether a tie counts as a loss, a win or half of one. Apart from rounding in the last place, they differ by no more than the share of pairs whose cases are in one bin.
@@ -60,7 +61,7 @@ The proofs compare a scorecard with the list of all the cases that were added or
 
 ## What's only tested
 The tests also compare every report with one that's worked out from a kept list of cases.
-- The edges of `Scorecard(steps)` are the floats that you'd type, such as 0.3.
+- Dividing i by `steps` gives the float that you'd type, such as 0.3.
 - The predicted rate is the true mean to about 15 digits or 18 decimal places, whichever is coarser, and doesn't drift as cases pile up.
 - If edges tie for cheapest, the highest is recommended.
 

@@ -51,11 +51,13 @@ pub fn Edges.of(chosen: [F64]) -> Edges fails EdgeError {
 // Returns the edges 0, 1 / steps, 2 / steps and so on up to 1.
 pub fn Edges.evenly_spaced(steps: Int) -> Edges {
   require steps >= 1
+  claim result.starts.size == steps + 1
+  claim every i, edge in result.starts { edge == F64(i) / F64(steps) }
 
   // A division gives the same float as the literal 0.3, where 3 * 0.1 wouldn't.
-  Edges.of(List.filled_by(steps, i => F64(i) / F64(steps))) catch _ {
-    panic("floats can tell apart as many even steps as fit in memory")
-  }
+  var starts: List<Probability> = List.filled_by(steps, i => F64(i) / F64(steps))
+  starts.push(1.0)
+  Edges { starts }
 }
 
 pub fn Edges.bin_count(self) -> Size { @starts.size }
@@ -63,6 +65,7 @@ pub fn Edges.bin_count(self) -> Size { @starts.size }
 // Returns the edge that starts a bin, or infinity for the one that ends the last.
 pub fn Edges.at(self, index: Int) -> F64 {
   require 0 <= index <= @starts.size
+  claim identical(result, @thresholds()[index])
 
   if index < @starts.size { @starts[index] } else { F64.infinity() }
 }
@@ -87,6 +90,9 @@ pub fn highest_below(edge: F64) -> Probability {
 
   if edge > 1.0 { 1.0 } else { edge.nextafter(0.0) }
 }
+
+// Every edge, including the one that isn't stored.
+pub spec fn Edges.thresholds(self) -> [F64] { @starts + [F64.infinity()] }
 
 pub spec fn are_valid(chosen: [F64]) -> Bool {
   (every edge in chosen { 0.0 <= edge <= 1.0 })

@@ -66,7 +66,8 @@ pub Bin is Json
 // Returns an empty scorecard with the edges 0, 1 / steps, 2 / steps and so on up to 1.
 pub fn Scorecard.new(steps: Int) -> Scorecard {
   require steps >= 1
-  claim result.summarizes([])
+  claim result.summarizes([]) and result.total() == 0
+  claim are_even_edges(result.thresholds(), steps)
 
   empty(Edges.evenly_spaced(steps))
 }
@@ -74,10 +75,8 @@ pub fn Scorecard.new(steps: Int) -> Scorecard {
 // Returns an empty scorecard with these edges, which must increase. 0 and 1 are always edges too.
 pub fn Scorecard.with_edges(chosen: [F64]) -> Scorecard fails EdgeError {
   claim succeeds == edges.are_valid(chosen)
-  claim if succeeds { result.summarizes([]) }
-  claim if succeeds {
-    every edge in chosen { result.edges.starts.has(edge) }
-  }
+  claim if succeeds { result.summarizes([]) and result.total() == 0 }
+  claim if succeeds { are_chosen_edges(result.thresholds(), chosen) }
 
   empty(Edges.of(chosen))
 }
@@ -152,6 +151,28 @@ pub proof fn reads_back(card: Scorecard) {
 // definitions are never compiled.
 
 pub data Case { probability: Probability, is_positive: Bool }
+
+// The edges that a scorecard reports on, from 0 up to infinity.
+pub spec fn Scorecard.thresholds(self) -> [F64] { @edges.thresholds() }
+
+// Whether these are just 0, 1 / steps, 2 / steps and so on up to 1, and then infinity.
+pub spec fn are_even_edges(thresholds: [F64], steps: Int) -> Bool {
+  thresholds.size == steps + 2
+    and (every i in 0..=steps { thresholds[i] == F64(i) / F64(steps) })
+    and thresholds[steps + 1] == F64.infinity()
+}
+
+// Whether these are just the chosen edges along with 0, 1 and infinity, in order and once each.
+pub spec fn are_chosen_edges(thresholds: [F64], chosen: [F64]) -> Bool {
+  (every edge in chosen { thresholds.has(edge) })
+    and thresholds.has(0.0)
+    and thresholds.has(1.0)
+    and thresholds.has(F64.infinity())
+    and (every edge in thresholds {
+      chosen.has(edge) or edge == 0.0 or edge == 1.0 or edge == F64.infinity()
+    })
+    and every i in 1..thresholds.size { thresholds[i - 1] < thresholds[i] }
+}
 
 // Whether each bin holds just what these cases would put in it.
 pub spec fn Scorecard.summarizes(self, cases: [Case]) -> Bool {

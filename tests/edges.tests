@@ -1,0 +1,29 @@
+import json
+import scorecard { Scorecard }
+
+fn thresholds(card: Scorecard) -> List<F64> { card.confusions().map(row => row.threshold) }
+
+test "even edges are the decimals that a user would type, however fine they are" {
+  places = each(1..=4)
+  steps = 10.pow(places)
+  typed =
+    List.filled_by(steps, i => "0.{i.zero_pad(places)}".to_float() else panic("it's a number"))
+  expect thresholds(Scorecard(steps)) == typed + [1.0, F64.infinity()]
+}
+
+test "scorecards with equal edges merge, however each was made" {
+  var card = Scorecard(2)
+  var other = each(
+    Scorecard.with_edges([0.5]),
+    Scorecard.with_edges([-0.0, 0.5, 1.0]),
+    json.decode<Scorecard>(json.encode(Scorecard(2)).replace("[0,", "[-0.0,")),
+  )
+  other.add(-0.0, true)
+  card.merge(other)
+  expect card.calibration().map(row => row.count) == [1, 0, 0]
+}
+
+test "a chosen edge of -0.0 is reported as 0" {
+  // Comparing the floats wouldn't tell them apart.
+  expect "{thresholds(Scorecard.with_edges([-0.0]))[0]}" == "0"
+}
