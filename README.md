@@ -53,7 +53,7 @@ The proofs compare a scorecard with the list of all the cases that were added or
 - Each case is counted once, in its bin, and a merged scorecard holds the cases of both. `add` and `merge` fail only for the reasons above, and then change nothing.
 - All four counts are exact, at every edge.
 - The true ranking score is within the bounds, whether a tie counts as a loss, a win or half of one. Apart from rounding in the last place, they differ by no more than the share of pairs whose cases are in one bin.
-- No edge costs less than the recommended one, and nor does flagging everything or nothing.
+- No edge costs less than the recommended one, and nor does flagging everything or nothing. If edges tie, the highest is recommended.
 - Precision, recall, both calibration rates and the ranking score are undefined exactly when their denominators are empty. Precision, recall and the observed rate are otherwise the right counts divided as floats.
 - A bin's predicted rate is worked out from just its own cases, each rounded by no more than 1e-15. It's never outside the bin: if that rounding would take it there, it's the nearest probability in the bin.
 - A scorecard reads back from JSON as it was written.
@@ -63,7 +63,6 @@ The proofs compare a scorecard with the list of all the cases that were added or
 The tests also compare every report with one that's worked out from a kept list of cases.
 - Dividing i by `steps` gives the float that you'd type, such as 0.3.
 - The predicted rate is the true mean to about 15 digits or 18 decimal places, whichever is coarser, and doesn't drift as cases pile up.
-- If edges tie for cheapest, the highest is recommended.
 
 ## What's checked at run time
 - Reading JSON fails unless the edges are in order, the counts add up, and each bin's predictions average between its edges.

@@ -27,10 +27,22 @@ pub fn Scorecard.cheapest(self, prices: Prices) -> Confusion {
     }
   }
 
+  // Of the edges that tie, it's the highest.
+  claim every cases: List<Case> {
+    if @summarizes(cases) {
+      every i in 0..=@edges.bin_count() {
+        if @edges.at(i) > result.threshold {
+          result.cost(prices) < true_cost(cases, @edges.at(i), prices)
+        }
+      }
+    }
+  }
+
   // Following the advice is never worse than flagging nothing, or than flagging everything.
   claim result.cost(prices) <= @positives * prices.false_negative
   claim result.cost(prices) <= @negatives * prices.false_positive
 
+  proof edges.edges_increase(@edges)
   rows = @confusions()
   rows[last_cheapest(rows, prices)]
 }
@@ -39,11 +51,13 @@ fn last_cheapest(rows: [Confusion], prices: Prices) -> Int {
   require rows.size > 0
   claim 0 <= result < rows.size
   claim every row in rows { rows[result].cost(prices) <= row.cost(prices) }
+  claim every i in result + 1..rows.size { rows[result].cost(prices) < rows[i].cost(prices) }
 
   var best = 0
   for i, row in rows {
     // The best so far is no dearer than any row that's been seen.
     invariant every j in 0..i { rows[best].cost(prices) <= rows[j].cost(prices) }
+    invariant every j in best + 1..i { rows[best].cost(prices) < rows[j].cost(prices) }
 
     if row.cost(prices) <= rows[best].cost(prices) { best = i }
   }
