@@ -1,18 +1,59 @@
 // This file is only here for its proofs, and the package's users can't import it. Each call's own
 // claims are about any list of cases that a scorecard summarizes. These make the calls as a user
 // would, to show that the claims join up, from the cases that go in to the reports that come out.
-import ./scorecard { Bounds, Calibration, Case, Confusion, Scorecard }
+import json
+import ./scorecard { Bounds, Calibration, Case, Confusion, Prices, Scorecard, true_cost }
+import ./edges
 
 // A claim about every list covers those that code could hold, which have up to this many items.
 const most_cases = 1 << 48
 
-fn card_of(steps: Int, cases: [Case]) -> Scorecard {
-  require steps >= 1
-  claim succeeds and result.summarizes(cases) and result.total() == cases.size
+// The two ways to ask for a scorecard's edges.
+pub type Layout = even(Int) | chosen(List<F64>)
 
-  var card = Scorecard(steps)
+pub spec fn Layout.is_valid(self) -> Bool {
+  match self {
+    :even(steps) => steps >= 1
+    :chosen(chosen) => edges.are_valid(chosen)
+  }
+}
+
+// Whether a user who asked for this layout should get a report at this threshold.
+pub spec fn Layout.has_edge(self, threshold: F64) -> Bool {
+  opaque
+
+  threshold == F64.infinity() or match self {
+    :even(steps) => any i in 0..=steps { threshold == F64(i) / F64(steps) }
+    :chosen(chosen) => threshold == 0.0 or threshold == 1.0 or chosen.has(threshold)
+  }
+}
+
+spec fn Layout.is_used_by(self, card: Scorecard) -> Bool {
+  every threshold: F64 { card.thresholds().has(threshold) == @has_edge(threshold) }
+}
+
+fn empty_card(layout: Layout) -> Scorecard {
+  proved require layout.is_valid()
+  claim succeeds and result.summarizes([]) and result.total() == 0
+  claim succeeds and layout.is_used_by(result)
+
+  match layout {
+    :even(steps) => Scorecard(steps)
+    :chosen(chosen) => Scorecard.with_edges(chosen)
+  }
+}
+
+fn card_of(layout: Layout, cases: [Case]) -> Scorecard {
+  proved require layout.is_valid()
+  claim succeeds and result.summarizes(cases) and result.total() == cases.size
+  claim succeeds and identical(result.thresholds(), empty_card(layout).thresholds())
+  claim succeeds and layout.is_used_by(result)
+
+  var card = empty_card(layout)
+  spec thresholds = card.thresholds()
   for i, case in cases {
     invariant card.summarizes(cases[..i]) and card.total() == i
+    invariant identical(card.thresholds(), thresholds)
 
     card.add(case.probability, case.is_positive)
   }
@@ -20,37 +61,100 @@ fn card_of(steps: Int, cases: [Case]) -> Scorecard {
   card
 }
 
-// Two machines each count their own cases, and one merges the other's scorecard.
-fn merged(steps: Int, ours: [Case], theirs: [Case]) -> Scorecard {
-  require steps >= 1
-  claim if succeeds { result.summarizes(ours + theirs) }
+fn saved_and_read(card: Scorecard) -> Scorecard {
+  claim succeeds and identical(result, card)
 
-  var card = card_of(steps, ours)
-  card.merge(card_of(steps, theirs))
+  json.decode<Scorecard>(json.encode(card))
+}
+
+// Two machines each count their own cases and save them, and a third reads and merges the two.
+fn merged(layout: Layout, ours: [Case], theirs: [Case]) -> Scorecard {
+  proved require layout.is_valid(), ours.size + theirs.size <= most_cases
+  claim succeeds and result.summarizes(ours + theirs)
+  claim succeeds and layout.is_used_by(result)
+
+  var card = saved_and_read(card_of(layout, ours))
+  card.merge(saved_and_read(card_of(layout, theirs)))
   card
 }
 
-pub fn merged_confusions(steps: Int, ours: [Case], theirs: [Case]) -> List<Confusion> {
-  require steps >= 1, ours.size + theirs.size <= most_cases
-  claim if succeeds {
-    every row in result { row.is_exact_for(ours + theirs) }
-  }
+// Merging gives the very scorecard that one machine would have had.
+pub fn merged_is_as_one(layout: Layout, ours: [Case], theirs: [Case]) -> Bool {
+  proved require layout.is_valid(), ours.size + theirs.size <= most_cases
+  claim succeeds and result
 
-  merged(steps, ours, theirs).confusions()
+  merged(layout, ours, theirs) == card_of(layout, ours + theirs)
 }
 
-pub fn merged_calibration(steps: Int, ours: [Case], theirs: [Case]) -> List<Calibration> {
-  require steps >= 1, ours.size + theirs.size <= most_cases
-  claim if succeeds {
-    every row in result { row.describes(ours + theirs) }
+pub fn merged_confusions(layout: Layout, ours: [Case], theirs: [Case]) -> List<Confusion> {
+  proved require layout.is_valid(), ours.size + theirs.size <= most_cases
+  claim succeeds and every row in result { row.is_exact_for(ours + theirs) }
+  claim succeeds and every threshold: F64 {
+    layout.has_edge(threshold) == any row in result { row.threshold == threshold }
   }
 
-  merged(steps, ours, theirs).calibration()
+  merged(layout, ours, theirs).confusions()
 }
 
-pub fn merged_ranking_score(steps: Int, ours: [Case], theirs: [Case]) -> Bounds? {
-  require steps >= 1, ours.size + theirs.size <= most_cases
-  claim if succeeds and result is some(bounds) { bounds.hold_for(ours + theirs) }
+pub fn merged_calibration(layout: Layout, ours: [Case], theirs: [Case]) -> List<Calibration> {
+  proved require layout.is_valid(), ours.size + theirs.size <= most_cases
+  claim succeeds and every row in result { row.describes(ours + theirs) }
 
-  merged(steps, ours, theirs).ranking_score()
+  // The rows run from 0 to infinity with no gap or overlap, so each case is in just one.
+  claim succeeds
+    and result.size > 0
+    and result[0].low == 0.0
+    and result[result.size - 1].high == F64.infinity()
+  claim succeeds
+    and every i in 1..result.size { result[i - 1].low < result[i - 1].high == result[i].low }
+  claim succeeds and every threshold: F64 {
+    layout.has_edge(threshold)
+      == (threshold == F64.infinity() or any row in result { row.low == threshold })
+  }
+
+  merged(layout, ours, theirs).calibration()
+}
+
+pub fn merged_ranking_score(layout: Layout, ours: [Case], theirs: [Case]) -> Bounds? {
+  proved require layout.is_valid(), ours.size + theirs.size <= most_cases
+  claim succeeds and if result is some(bounds) { bounds.hold_for(ours + theirs) }
+  claim succeeds
+    and (result is not none)
+      == ((ours + theirs).any(case => case.is_positive)
+        and (ours + theirs).any(case => not case.is_positive))
+
+  card = merged(layout, ours, theirs)
+  proof scorecard.totals_are_exact(card, ours + theirs)
+  card.ranking_score()
+}
+
+pub fn merged_cheapest(layout: Layout, ours: [Case], theirs: [Case], prices: Prices) -> Confusion {
+  proved require layout.is_valid(), ours.size + theirs.size <= most_cases
+  claim succeeds and layout.has_edge(result.threshold) and result.is_exact_for(ours + theirs)
+  claim succeeds and result.cost(prices) == true_cost(ours + theirs, result.threshold, prices)
+  claim succeeds and every threshold: F64 {
+    if layout.has_edge(threshold) {
+      result.cost(prices) <= true_cost(ours + theirs, threshold, prices)
+    }
+  }
+
+  card = merged(layout, ours, theirs)
+  best = card.cheapest(prices)
+  prove every threshold: F64 {
+    if card.thresholds().has(threshold) {
+      best.cost(prices) <= true_cost(ours + theirs, threshold, prices)
+    }
+  } by {
+    if card.thresholds().find(threshold) is some(i) {
+      equal_thresholds_cost_the_same(ours + theirs, card.thresholds()[i], threshold, prices)
+    }
+  }
+
+  best
+}
+
+// Equal floats needn't be identical, since 0.0 == -0.0.
+proof fn equal_thresholds_cost_the_same(cases: [Case], a: F64, b: F64, prices: Prices) {
+  require a == b
+  claim true_cost(cases, a, prices) == true_cost(cases, b, prices)
 }
