@@ -49,8 +49,8 @@ Memory depends only on the number of edges. With a thousand, `add` takes about 1
 
 ## What's proved
 The proofs compare a scorecard with the list of all the cases that were added or merged into it. They cover up to 2^48 cases, and tests try a few scorecards that are larger. proved.stet follows the cases the whole way: two scorecards with even or chosen edges are filled, saved, read back and merged, none of which fails, and then give the tables, the calibration, the ranking score and the cheapest threshold for all of their cases.
-- `Scorecard(steps)` has just the edges i / steps, for i from 0 to `steps`, and infinity. `with_edges` has just yours, 0, 1 and infinity, and fails only for the reasons above.
-- Each case is counted once, in its bin, and a merged scorecard equals one that had seen the cases of both. `add` and `merge` fail only for the reasons above, and then change nothing.
+- `Scorecard(steps)` has just the edges i / steps, for i from 0 to `steps`, and infinity. `with_edges` has just yours, 0, 1 and infinity, and fails only for the reasons above, naming the first edge that's wrong.
+- Each case is counted once, in its bin, and a merged scorecard equals one that had seen the cases of both. `add` and `merge` fail only for the reasons above, give the right one, and then change nothing.
 - All four counts are exact, at every edge.
 - The true ranking score is within the bounds, whether a tie counts as a loss, a win or half of one. Apart from rounding in the last place, they differ by no more than the share of pairs whose cases are in one bin.
 - No edge costs less than the recommended one, and nor does flagging everything or nothing. If edges tie, the highest is recommended.

@@ -29,6 +29,7 @@ pub Edges is Json
 // Returns the given edges, along with 0 and 1 if they were left out.
 pub fn Edges.of(chosen: [F64]) -> Edges fails EdgeError {
   claim succeeds == are_valid(chosen)
+  claim if fails error { error.is_first_fault_in(chosen) }
   claim if succeeds {
     every edge in chosen { result.starts.has(edge) }
   }
@@ -97,6 +98,16 @@ pub spec fn Edges.thresholds(self) -> [F64] { @starts + [F64.infinity()] }
 pub spec fn are_valid(chosen: [F64]) -> Bool {
   (every edge in chosen { 0.0 <= edge <= 1.0 })
     and every i in 1..chosen.size { chosen[i - 1] < chosen[i] }
+}
+
+// Whether an error names the first edge that's wrong, and what's wrong with it.
+pub spec fn EdgeError.is_first_fault_in(self, chosen: [F64]) -> Bool {
+  match self {
+    :not_a_probability(i) =>
+      0 <= i < chosen.size and are_valid(chosen[..i]) and not 0.0 <= chosen[i] <= 1.0
+    :out_of_order(i) =>
+      0 < i < chosen.size and are_valid(chosen[..i]) and 0.0 <= chosen[i] <= chosen[i - 1]
+  }
 }
 
 pub proof fn edges_increase(edges: Edges) {

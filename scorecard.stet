@@ -75,6 +75,7 @@ pub fn Scorecard.new(steps: Int) -> Scorecard {
 // Returns an empty scorecard with these edges, which must increase. 0 and 1 are always edges too.
 pub fn Scorecard.with_edges(chosen: [F64]) -> Scorecard fails EdgeError {
   claim succeeds == edges.are_valid(chosen)
+  claim if fails error { error.is_first_fault_in(chosen) }
   claim if succeeds { result.summarizes([]) and result.total() == 0 }
   claim if succeeds { are_chosen_edges(result.thresholds(), chosen) }
 
@@ -86,12 +87,24 @@ fn empty(take edges: Edges) -> Scorecard {
   Scorecard { edges, bins, positives: 0, negatives: 0 }
 }
 
-pub fn Scorecard.total(self) -> Count { @positives + @negatives }
+pub fn Scorecard.total(self) -> Count {
+  claim every cases: List<Case> {
+    if @summarizes(cases) { result == cases.size }
+  } by {
+    if @summarizes(cases) { totals_are_exact(self, cases) }
+  }
+
+  @positives + @negatives
+}
 
 // Counts one case. A call that fails changes nothing.
 pub fn Scorecard.add(edit self, probability: F64, is_positive: Bool) fails CountError {
   claim never panics
   claim succeeds == (0.0 <= probability <= 1.0 and (old self).total() < Int.max_value())
+  claim if fails {
+    if 0.0 <= probability <= 1.0 { fails :too_full } else { fails :not_a_probability }
+  }
+
   claim if fails { identical(self, old self) }
   claim identical(@edges, old @edges)
   claim if succeeds {
@@ -118,6 +131,10 @@ pub fn Scorecard.add(edit self, probability: F64, is_positive: Bool) fails Count
 pub fn Scorecard.merge(edit self, other: Scorecard) fails CountError {
   claim succeeds
     == (old @edges == other.edges and (old self).total() + other.total() <= Int.max_value())
+  claim if fails {
+    if old @edges == other.edges { fails :too_full } else { fails :different_edges }
+  }
+
   claim if fails { identical(self, old self) }
   claim identical(@edges, old @edges)
   claim if succeeds {

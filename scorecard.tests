@@ -12,3 +12,11 @@ test "a prediction that isn't a probability is refused, and isn't counted" {
   expect card.add(bad, each(true, false)) fails :not_a_probability
   expect card == Scorecard(2)
 }
+
+test "each refusal says why" {
+  expect CountError.all.map(error => "{error}") == [
+    "a prediction must be between 0 and 1",
+    "scorecards can only be merged if they have the same edges",
+    "a scorecard can't count more than 9223372036854775807 cases",
+  ]
+}

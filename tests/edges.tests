@@ -27,3 +27,13 @@ test "a chosen edge of -0.0 is reported as 0" {
   // Comparing the floats wouldn't tell them apart.
   expect "{thresholds(Scorecard.with_edges([-0.0]))[0]}" == "0"
 }
+
+test "a refusal names the first edge that's wrong" {
+  (chosen, message): (List<F64>, Text) = each(
+    ([0.1, 0.2, 0.2, 7.0], "the edge at index 2 isn't greater than the one before it"),
+    ([0.1, F64.nan(), 0.0], "the edge at index 1 isn't between 0 and 1"),
+    ([0.5, -1.0], "the edge at index 1 isn't between 0 and 1"),
+  )
+
+  expect Scorecard.with_edges(chosen) fails error and "{error}" == message
+}
