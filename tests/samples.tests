@@ -11,7 +11,7 @@ pub type Layout = even(Steps) | chosen(List<Prediction>)
 
 pub data Sample { layout: Layout, draws: List<(Prediction, Bool)> }
 
-fn Prediction.value(self) -> F64 {
+pub fn Prediction.value(self) -> F64 {
   match self {
     :at(tenths) => F64(tenths) / 10.0
     :below(tenths) => (F64(tenths) / 10.0).nextafter(0.0)

@@ -42,6 +42,13 @@ test "a scorecard that doesn't add up is refused, with the reason" {
   expect refusal(damaged) is some(message) and message.contains(reason)
 }
 
+test "a saved scorecard that's cut short, or lacks a field, is refused" {
+  for size in 0..saved.size { expect refusal(saved[..size]) is not none }
+
+  field = each(`"positives":0,`, `,"predicted_ticks":"0"`, `,"positives":2,"negatives":1`)
+  expect refusal(saved.replace(field, "")) is not none
+}
+
 test "a bin whose predictions belong in another is refused" {
   damaged = each(
     saved.replace("1152921504606846976", "4611686018427387904"),  // 1 is above the first bin.

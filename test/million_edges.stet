@@ -1,0 +1,37 @@
+// Takes a scorecard with a million edges through every call. Each bin has a case at both of its
+// ends, where rounding matters most, and a call that took quadratic time would never finish.
+import json
+import scorecard { Prices, Scorecard }
+
+const steps = 1_000_000
+
+fn check(holds: Bool, rule: Str) {
+  if not holds { panic("it should be that {rule}") }
+}
+
+fn main() {
+  var negatives = Scorecard(steps), positives = Scorecard(steps)
+  for i in 0..steps {
+    negatives.add(F64(i) / F64(steps), false)
+    positives.add((F64(i + 1) / F64(steps)).nextafter(0.0), true)
+  }
+
+  var card = json.decode<Scorecard>(json.encode(negatives))
+  card.merge(json.decode<Scorecard>(json.encode(positives)))
+
+  for row in negatives.calibration() + positives.calibration() + card.calibration() {
+    if row.predicted is some(rate) { check(row.low <= rate < row.high, "each rate is in its bin") }
+  }
+
+  tables = card.confusions()
+  check(tables.size == steps + 2, "there's a table for each edge")
+  for i, row in tables[..steps + 1] {
+    check(row.false_negatives == i and row.true_negatives == i, "each table is exact")
+  }
+
+  bounds = card.ranking_score() else panic("there are cases of both kinds")
+  check(bounds.low == 0.499_999_5 and bounds.high == 0.500_000_5, "the bounds are one bin apart")
+
+  best = card.cheapest(Prices { false_positive: 1, false_negative: 2 })
+  check(best.threshold == 0.0, "it's cheapest to flag everything")
+}

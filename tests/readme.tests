@@ -1,0 +1,26 @@
+// What README.md shows and promises, beyond the reports themselves.
+import scorecard { Bounds, Prices, Scorecard }
+import sim
+import tasks
+import ./samples { card_with }
+
+test "the example gives what README.md shows" {
+  card = card_with(10, positives: [0.95, 0.72, 0.35], negatives: [0.05, 0.31, 0.64])
+  prices = Prices { false_positive: 5, false_negative: 1 }
+  best = card.cheapest(prices)
+  expect (best.threshold, best.cost(prices), best.recall()) == (0.7, 1, some(2.0 / 3.0))
+  expect card.ranking_score()
+    == Bounds { low: 0.777_777_777_777_777_777, high: 0.888_888_888_888_888_889 }
+}
+
+test "fewer than 1 step panics" {
+  sim.allow_panics(1)
+  steps = each(0, -1)
+  expect tasks.isolated(() => Scorecard(steps).total()) fails tasks.StopReport(_)
+}
+
+test "a negative price panics" {
+  sim.allow_panics(1)
+  (false_positive, false_negative) = each((-1, 1), (1, -1))
+  expect tasks.isolated(() => Prices { false_positive, false_negative }) fails tasks.StopReport(_)
+}
