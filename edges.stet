@@ -40,6 +40,10 @@ pub fn Edges.of(chosen: [F64]) -> Edges fails EdgeError {
 
   var starts: List<Probability> = [0.0]
   for i, number in chosen {
+    // The edges so far increase, and end at the last one that was chosen.
+    invariant starts.size > 0 and every j in 1..starts.size { starts[j - 1] < starts[j] }
+    invariant starts[starts.size - 1] == if i == 0 { 0.0 } else { chosen[i - 1] }
+
     edge = Probability.of(number) else fail :not_a_probability(i)
     if i > 0 and edge <= chosen[i - 1] { fail :out_of_order(i) }
     if edge > 0.0 { starts.push(edge) }
