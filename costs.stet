@@ -57,6 +57,8 @@ fn last_cheapest(rows: [Confusion], prices: Prices) -> Int {
   for i, row in rows {
     // The best so far is no dearer than any row that's been seen.
     invariant every j in 0..i { rows[best].cost(prices) <= rows[j].cost(prices) }
+
+    // And every row after it is dearer.
     invariant every j in best + 1..i { rows[best].cost(prices) < rows[j].cost(prices) }
 
     if row.cost(prices) <= rows[best].cost(prices) { best = i }

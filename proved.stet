@@ -50,10 +50,8 @@ fn card_of(layout: Layout, cases: [Case]) -> Scorecard {
   claim succeeds and layout.is_used_by(result)
 
   var card = empty_card(layout)
-  spec thresholds = card.thresholds()
   for i, case in cases {
     invariant card.summarizes(cases[..i]) and card.total() == i
-    invariant identical(card.thresholds(), thresholds)
 
     card.add(case.probability, case.is_positive)
   }

@@ -23,7 +23,7 @@ proof fn one_more_fits(before: Bin, after: Bin, probability: Probability, low: F
   claim after.fits_between(low, high)
 
   ticks_keep_order(low, probability)
-  ticks_keep_order(probability, highest_below(high))
+  ticks_keep_order(probability, highest_below(high))  // The same goes for the top of the bin.
 }
 
 // Equal floats needn't be identical, since 0.0 == -0.0.
@@ -32,12 +32,6 @@ proof fn equal_edges_fit_the_same(bin: Bin, low: F64, high: F64, other_low: F64,
   claim bin.fits_between(other_low, other_high)
 
   ticks_keep_order(other_low, low)
-  ticks_keep_order(highest_below(high), highest_below(other_high))
-}
-
-proof fn sum_fits(a: Bin, b: Bin, both: Bin, low: F64, high: F64) {
-  require a.fits_between(low, high), b.fits_between(low, high), both.is_sum_of(a, b)
-  claim both.fits_between(low, high)
 }
 
 proof fn sums_fit(a: Scorecard, b: Scorecard, bins: [Bin]) {
@@ -51,6 +45,5 @@ proof fn sums_fit(a: Scorecard, b: Scorecard, bins: [Bin]) {
       a.edges.at(i),
       a.edges.at(i + 1),
     )
-    sum_fits(a.bins[i], b.bins[i], bin, a.edges.at(i), a.edges.at(i + 1))
   }
 }
