@@ -12,7 +12,8 @@
 4. The true ranking score is never outside the bounds that I'm given.
 5. No edge would have cost me less than the one that's recommended.
 6. A ratio is undefined exactly when its denominator is empty. I never get a NaN, or a 0 that stands for "no data".
-7. Calibration compares what was really predicted in a bin with what really happened there.
+7. Calibration compares what was really predicted in a bin with what really happened there. A bin's predicted rate is never outside that bin.
+8. A scorecard that I saved reads back as it was. One whose counts don't add up, or whose predictions don't belong in their bins, is refused.
 
 ## Other rules
 - A scorecard with no cases still gives a recommendation. Every edge ties at no cost, so it's to flag nothing.

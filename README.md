@@ -56,14 +56,17 @@ The proofs compare a scorecard with the list of all the cases that were added or
 - No edge costs less than the recommended one, and nor does flagging everything or nothing. If edges tie, the highest is recommended.
 - Precision, recall, both calibration rates and the ranking score are undefined exactly when their denominators are empty. Precision, recall and the observed rate are otherwise the right counts divided as floats.
 - A bin's predicted rate is worked out from just its own cases, each rounded by no more than 1e-15. It's never outside the bin: if that rounding would take it there, it's the nearest probability in the bin.
-- A scorecard reads back from JSON as it was written.
+- A scorecard reads back from JSON as it was written, so the checks below never refuse one that was really counted.
 - No count or cost overflows.
 
 ## What's only tested
-The tests also compare every report with one that's worked out from a kept list of cases.
+The tests also compare every report with one that's worked out from a kept list of cases, and take a scorecard with a million edges through saving, merging and every report.
+- `pairs()` counts a pair as won just when an edge puts its positive case above its negative one. The proofs say that its counts bound the true ones.
+- The saved format stays the same from one version to the next.
+- The words of each error's message.
 - Dividing i by `steps` gives the float that you'd type, such as 0.3.
 - The predicted rate is the true mean to about 15 digits or 18 decimal places, whichever is coarser, and doesn't drift as cases pile up.
 
 ## What's checked at run time
-- Reading JSON fails unless the edges are in order, the counts add up, and each bin's predictions average between its edges.
+- Reading JSON fails unless the edges are in order, the counts add up, and each bin's predictions average between its edges, to about 18 decimal places. That can't show that the cases were real: a file that's edited to other plausible numbers loads, and the proofs about cases say nothing of it.
 - A negative price, or fewer than 1 step, is the caller's mistake, and panics.

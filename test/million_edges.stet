@@ -1,5 +1,6 @@
-// Takes a scorecard with a million edges through every call. Each bin has a case at both of its
-// ends, where rounding matters most, and a call that took quadratic time would never finish.
+// Takes a scorecard with a million edges through saving, merging and every report. Each bin has a
+// case at both of its ends, where rounding matters most. A call that took quadratic time would
+// never finish.
 import json
 import scorecard { Prices, Scorecard }
 
