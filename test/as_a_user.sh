@@ -1,0 +1,30 @@
+#!/bin/sh
+# Adds the package to a new program, as README.md says to, and tests it from there. Code inside the
+# package's folder is allowed things that a user's isn't, such as comparing private fields.
+set -eu
+
+package=$PWD
+work=$(mktemp -d)
+trap 'rm -rf "$work"' EXIT
+
+stet new "$work/user" tool empty
+cd "$work/user"
+stet add "$package" local/scorecard
+
+mkdir -p tests
+cat > tests/comparing.tests <<'END'
+import json
+import local/scorecard { Scorecard }
+
+data Model { name: Text, card: Scorecard }
+
+test "a user can compare scorecards, and records that hold one" {
+  var card = Scorecard(2)
+  card.add(0.7, true)
+  copied = json.decode<Scorecard>(json.encode(card))
+  expect copied == card and card != Scorecard(2)
+  expect Model { name: "spam", card: copied } == Model { name: "spam", card }
+}
+END
+
+stet test
