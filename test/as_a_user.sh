@@ -11,7 +11,12 @@ stet new "$work/user" tool empty
 cd "$work/user"
 stet add "$package" local/scorecard
 
+# Whatever the tests in tests/ do, a user should be able to do too.
 mkdir -p tests
+for file in "$package"/tests/*.tests; do
+  sed 's|^import scorecard|import local/scorecard|' "$file" > "tests/${file##*/}"
+done
+
 cat > tests/comparing.tests <<'END'
 import json
 import local/scorecard { Scorecard }
