@@ -34,6 +34,7 @@ A case is *flagged* when `probability >= threshold`. Every scorecard has the edg
 | `Scorecard.with_edges([0.9, 0.99, 0.999])` | Starts with your own edges. It fails unless they're increasing probabilities. |
 | `add(probability, is_positive)` | Counts a case. It fails for a NaN, or a number outside 0 to 1. |
 | `merge(other)` | Adds another scorecard's cases. It fails unless their edges are the same. |
+| `a == b` | Says whether two scorecards have the same edges, and the same counts and sum of predictions in each bin. |
 | `total()`, `positives`, `negatives` | Say how many cases there are. `add` and `merge` fail rather than pass 2^63 - 1. |
 | `confusions()` | Returns a table for each edge, with its `threshold`, its four counts, `precision()`, `recall()` and `cost(prices)`. |
 | `confusion_at(threshold)` | Returns one of those tables, or none if the threshold isn't an edge. |

@@ -58,6 +58,10 @@ pub type Scorecard {
   claim every i, bin in @bins { bin.fits_between(@edges.at(i), @edges.at(i + 1)) },
     "each bin's predictions must be between its edges"
 
+// Every field is part of its value, so users may compare two.
+Scorecard is Equal
+Bin is Equal
+
 // A scorecard can be saved, or sent to be merged elsewhere. One that's read is tested against the
 // claims above. Its field names are the format, so renaming one would orphan what users have saved.
 pub Scorecard is Json
