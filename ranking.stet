@@ -82,18 +82,19 @@ fn rounded_score(wins: i128, pairs: i128, rounding: Round) -> Score {
   Score.units(Int(units))
 }
 
-// Whether low <= wins / pairs, and (wins + ties) / pairs <= high, with no rounding.
+// Whether low <= wins / pairs, and (wins + ties) / pairs <= high, with no rounding. The scale comes
+// from Score itself, so that a slip in the code's `units_in_one` can't be on both sides.
 pub spec fn Bounds.hold_for(self, cases: [Case]) -> Bool {
   pairs = count_all(cases, true) * count_all(cases, false)
-  @low.units * pairs <= true_wins(cases) * units_in_one
-    and @high.units * pairs >= true_wins_and_ties(cases) * units_in_one
+  @low.units * pairs <= true_wins(cases) * Score(1).units
+    and @high.units * pairs >= true_wins_and_ties(cases) * Score(1).units
 }
 
 // Whether the bounds differ by just the share of pairs that are in one bin, and their two
 // roundings.
 pub spec fn Scorecard.is_tight(self, bounds: Bounds) -> Bool {
   (bounds.high.units - bounds.low.units - 2) * (@positives * @negatives)
-    < @bins.sum(bin => bin.positives * bin.negatives) * units_in_one
+    < @bins.sum(bin => bin.positives * bin.negatives) * Score(1).units
 }
 
 // The number of pairs in which the positive case scores higher than the negative one.
