@@ -56,7 +56,7 @@ The proofs compare a scorecard with the list of all the cases that were added or
 - The true ranking score is within the bounds, whether a tie counts as a loss, a win or half of one. Apart from rounding in the last place, they differ by no more than the share of pairs whose cases are in one bin.
 - No edge costs less than the recommended one, and nor does flagging everything or nothing. If edges tie, the highest is recommended.
 - Precision, recall, both calibration rates and the ranking score are undefined exactly when their denominators are empty. Precision, recall and the observed rate are otherwise the right counts divided as floats.
-- A bin's predicted rate is worked out from just its own cases, each rounded by no more than 1e-15. It's never outside the bin: if that rounding would take it there, it's the nearest probability in the bin.
+- A bin's predicted rate is worked out from just its own cases, each kept to 15 digits or 18 decimal places, whichever is coarser. It's never outside the bin: if that rounding would take it there, it's the nearest probability in the bin.
 - A scorecard reads back from JSON as it was written, so the checks below never refuse one that was really counted.
 - No count or cost overflows.
 

@@ -7,7 +7,7 @@ const ticks_in_one = 1 << 62
 
 fn ticks(probability: Probability) -> Int {
   claim 0 <= result <= ticks_in_one
-  claim (F64(result) / ticks_in_one - probability).abs() <= 1e-15
+  claim (F64(result) / ticks_in_one - probability).abs() <= 5e-16 * probability + 3e-19
 
   (probability * ticks_in_one).to_int(0, ticks_in_one) else never
 }
