@@ -24,8 +24,8 @@ test "scorecards with equal edges merge, however each was made" {
 }
 
 test "a chosen edge of -0.0 is reported as 0" {
-  // Comparing the floats wouldn't tell them apart.
-  expect "{thresholds(Scorecard.with_edges([-0.0]))[0]}" == "0"
+  // Neither comparing the floats nor printing them would tell them apart.
+  expect thresholds(Scorecard.with_edges([-0.0]))[0].bits() == 0
 }
 
 test "a refusal names the first edge that's wrong" {
