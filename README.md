@@ -46,6 +46,11 @@ A case is *flagged* when `probability >= threshold`. Every scorecard has the edg
 
 A ratio with an empty denominator is undefined, which is `none`.
 
+Take care with these:
+- Predictions and edges are compared as F64s, and an F32's 0.7 is just under the edge 0.7. If your filter compares F32s, pass its F32 thresholds to `with_edges`.
+- A bound on the ranking score has 18 decimal places, which leaves no room above 9.2. For a percentage, write `F64(score.low) * 100.0`, since `score.low * 100` would overflow and panic.
+- Each `confusion_at` takes as long as `confusions()`, so call that once if you want many tables.
+
 Memory depends only on the number of edges. With a thousand, `add` takes about 12 ns if they're even and 30 ns if they aren't, and a report takes under 0.1 ms.
 
 ## What's proved
@@ -61,7 +66,7 @@ The proofs compare a scorecard with the list of all the cases that were added or
 - No count or cost overflows.
 
 ## What's only tested
-The tests also compare every report with one that's worked out from a kept list of cases, and take a scorecard with a million edges through saving, merging and every report.
+The tests also compare every report with one that's worked out from a kept list of cases, and take a scorecard with a million edges through saving, merging and every report. Those in tests/ are run again from a program that has added the package.
 - `pairs()` counts a pair as won just when an edge puts its positive case above its negative one. The proofs say that its counts bound the true ones.
 - The saved format stays the same from one version to the next.
 - The words of each error's message.

@@ -24,3 +24,17 @@ test "a negative price panics" {
   (false_positive, false_negative) = each((-1, 1), (1, -1))
   expect tasks.isolated(() => Prices { false_positive, false_negative }) fails tasks.StopReport(_)
 }
+
+test "an F32 prediction meets an F32 edge, though it can be just under the F64 one" {
+  probability: F32 = 0.7
+  var even = Scorecard(10), chosen = Scorecard.with_edges([F64(probability)])
+  even.add(probability, true)
+  chosen.add(probability, true)
+  expect even.confusion_at(0.7)?.true_positives == 0
+  expect chosen.confusion_at(probability)?.true_positives == 1
+}
+
+test "a score is scaled to a percentage as a float" {
+  score = card_with(10, [0.9], [0.1]).ranking_score() else panic("there are cases of both kinds")
+  expect F64(score.low) * 100.0 == 100.0
+}
