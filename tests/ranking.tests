@@ -59,3 +59,11 @@ test "one misranked case in a full scorecard keeps the lower bound under 1" {
   expect card.total() == Int.max_value()
   expect card.ranking_score() == Bounds { low: 0.999_999_999_999_999_999, high: 1 }
 }
+
+test "the bounds can be shown as percentages, and a month of them added up" {
+  card = card_with(10, positives: [0.95, 0.72, 0.35], negatives: [0.05, 0.31, 0.64])
+  score = card.ranking_score() else panic("there are cases of both kinds")
+  expect "{score.low * 100}" == "77.777777777700"
+  expect "{score.high * 100}" == "88.888888888900"
+  expect "{List.filled(30, score.low).sum()}" == "23.333333333310"
+}
