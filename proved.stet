@@ -2,7 +2,7 @@
 // claims are about any list of cases that a scorecard summarizes. These make the calls as a user
 // would, to show that the claims join up, from the cases that go in to the reports that come out.
 import json
-import ./scorecard { Bounds, Calibration, Case, Confusion, Prices, Scorecard, true_cost }
+import ./scorecard { Bounds, Calibration, Case, Confusion, Prices, Score, Scorecard, true_cost }
 import ./edges
 
 // A claim about every list covers those that code could hold, which have up to this many items.
@@ -124,6 +124,44 @@ pub fn merged_ranking_score(layout: Layout, ours: [Case], theirs: [Case]) -> Bou
   card = merged(layout, ours, theirs)
   proof scorecard.totals_are_exact(card, ours + theirs)
   card.ranking_score()
+}
+
+// A caller has room to multiply any scorecard's bounds by up to a million, and the result is exact.
+pub fn scaled_bounds(card: Scorecard, factor: Int) -> Bounds? {
+  proved require -1_000_000 <= factor <= 1_000_000
+  claim never panics
+  claim if card.ranking_score() is some(bounds) {
+    result is some(scaled)
+      and scaled.low.units == bounds.low.units * factor
+      and scaled.high.units == bounds.high.units * factor
+  }
+
+  bounds = try card.ranking_score()
+  Bounds { low: bounds.low * factor, high: bounds.high * factor }
+}
+
+pub type Side = low | high
+
+// There's also room to add up a million bounds, from any scorecards and either side.
+pub fn summed_bounds(terms: [(Scorecard, Side)]) -> Score {
+  proved require terms.size <= 1_000_000
+  claim never panics
+  claim result.units == terms.sum(((card, side)) => bound_or_zero(card, side).units)
+
+  var total: Score = 0
+  for i, (card, side) in terms {
+    invariant 0 <= total.units <= i * Score(1).units
+    invariant total.units == terms[..i].sum(((each, end)) => bound_or_zero(each, end).units)
+
+    total += bound_or_zero(card, side)
+  }
+
+  total
+}
+
+fn bound_or_zero(card: Scorecard, side: Side) -> Score {
+  bounds = card.ranking_score() else return 0
+  if side == :low { bounds.low } else { bounds.high }
 }
 
 pub fn merged_cheapest(layout: Layout, ours: [Case], theirs: [Case], prices: Prices) -> Confusion {
