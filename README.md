@@ -21,7 +21,7 @@ fn main() {
 ```
 flag from 0.7, at a cost of 1
 recall 0.67
-AUC 0.777777777777777777 to 0.888888888888888889
+AUC 0.777777777777 to 0.888888888889
 ```
 demo/main.stet is a longer program, which merges the scorecards of two servers and prints every report. Build it with `stet build demo/main.stet -o tmp/demo`, and run tmp/demo.
 
@@ -40,7 +40,7 @@ A case is *flagged* when `probability >= threshold`. Every scorecard has the edg
 | `confusion_at(threshold)` | Returns one of those tables, or none if the threshold isn't an edge. |
 | `cheapest(prices)` | Returns the table with the lowest cost. Prices are whole numbers from 0 up, in any unit. |
 | `calibration()` | Returns a row for each bin, with its `count`, the mean `predicted` rate and the `observed` one. |
-| `ranking_score()` | Returns `low` and `high` bounds on how often a positive case outscores a negative one. They're Decimals, rounded outward, and more edges bring them closer. |
+| `ranking_score()` | Returns `low` and `high` bounds on how often a positive case outscores a negative one. They're Decimals with 12 places, rounded outward, and more edges bring them closer. `score.low * 100` is an exact percentage. |
 | `pairs()` | Returns the exact counts behind those bounds. |
 | `json.encode(card)`, `json.decode<Scorecard>(text)` | Save a scorecard, or send it to be merged, and read it back. |
 
@@ -48,7 +48,6 @@ A ratio with an empty denominator is undefined, which is `none`.
 
 Take care with these:
 - Predictions and edges are compared as F64s, and an F32's 0.7 is just under the edge 0.7. If your filter compares F32s, pass its F32 thresholds to `with_edges`.
-- A bound on the ranking score has 18 decimal places, which leaves no room above 9.2. For a percentage, write `F64(score.low) * 100.0`, since `score.low * 100` would overflow and panic.
 - Each `confusion_at` takes as long as `confusions()`, so call that once if you want many tables.
 
 Memory depends only on the number of edges. With a thousand, `add` takes about 12 ns if they're even and 30 ns if they aren't, and a report takes under 0.1 ms.
@@ -59,6 +58,7 @@ The proofs compare a scorecard with the list of all the cases that were added or
 - Each case is counted once, in its bin, and a merged scorecard equals one that had seen the cases of both. `add` and `merge` fail only for the reasons above, give the right one, and then change nothing.
 - All four counts are exact, at every edge.
 - The true ranking score is within the bounds, whether a tie counts as a loss, a win or half of one. Apart from rounding in the last place, they differ by no more than the share of pairs whose cases are in one bin.
+- Multiplying a bound by any whole number from minus a million to a million, or adding up a million bounds, never overflows and gives the exact result. That holds for every scorecard, of any size.
 - No edge costs less than the recommended one, and nor does flagging everything or nothing. If edges tie, the highest is recommended.
 - Precision, recall, both calibration rates and the ranking score are undefined exactly when their denominators are empty. Precision, recall and the observed rate are otherwise the right counts divided as floats.
 - A bin's predicted rate is worked out from just its own cases, each kept to 15 digits or 18 decimal places, whichever is coarser. It's never outside the bin: if that rounding would take it there, it's the nearest probability in the bin.

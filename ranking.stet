@@ -39,10 +39,11 @@ pub fn Scorecard.pairs(self) -> Pairs {
 }
 
 // A bound is a decimal so that it can be rounded outward, exactly. The nearest float might be on
-// the wrong side of the true score.
-pub type Score = Decimal(18)
+// the wrong side of the true score. Twelve places leave a caller room to multiply one by a million,
+// or to add up a million of them.
+pub type Score = Decimal(12)
 
-const units_in_one = 1_000_000_000_000_000_000
+const units_in_one = 1_000_000_000_000
 
 pub data Bounds { low: Score, high: Score }
 

@@ -27,7 +27,7 @@ test "the true score is within the bounds, however ties count" (sample: Sample) 
   score = sample.card().ranking_score()
   expect (score is none) == (pairs == 0)
   if score is some(bounds) {
-    one = i128(10.pow(18))
+    one = i128(10.pow(12))
     expect i128(bounds.low.units) * pairs <= one * count_pairs(cases, (a, b) => a > b)
     expect i128(bounds.high.units) * pairs >= one * count_pairs(cases, (a, b) => a >= b)
   }
@@ -47,9 +47,9 @@ test "the score is undefined without cases of both kinds" {
 
 test "the bounds are rounded outward" {
   expect card_with(10, [0.5], [0.1, 0.5, 0.9]).ranking_score()
-    == Bounds { low: 0.333_333_333_333_333_333, high: 0.666_666_666_666_666_667 }
+    == Bounds { low: 0.333_333_333_333, high: 0.666_666_666_667 }
   expect card_with(10, [0.5], [0.1, 0.2, 0.9]).ranking_score()
-    == Bounds { low: 0.666_666_666_666_666_666, high: 0.666_666_666_666_666_667 }
+    == Bounds { low: 0.666_666_666_666, high: 0.666_666_666_667 }
 }
 
 test "one misranked case in a full scorecard keeps the lower bound under 1" {
@@ -57,7 +57,7 @@ test "one misranked case in a full scorecard keeps the lower bound under 1" {
   add_many(edit card, 2, Case { probability: 0.5, is_positive: true }, (1 << 62) - 1)
   add_many(edit card, 2, Case { probability: 0.0, is_positive: false }, (1 << 62) - 1)
   expect card.total() == Int.max_value()
-  expect card.ranking_score() == Bounds { low: 0.999_999_999_999_999_999, high: 1 }
+  expect card.ranking_score() == Bounds { low: 0.999_999_999_999, high: 1 }
 }
 
 test "the bounds can be shown as percentages, and a month of them added up" {
