@@ -1,3 +1,4 @@
+import json
 import scorecard { Bounds, Case, Pairs, Scorecard }
 import ./samples { Sample, add_many, card_with }
 
@@ -48,8 +49,10 @@ test "the score is undefined without cases of both kinds" {
 test "the bounds are rounded outward" {
   expect card_with(10, [0.5], [0.1, 0.5, 0.9]).ranking_score()
     == Bounds { low: 0.333_333_333_333, high: 0.666_666_666_667 }
-  expect card_with(10, [0.5], [0.1, 0.2, 0.9]).ranking_score()
-    == Bounds { low: 0.666_666_666_666, high: 0.666_666_666_667 }
+
+  decided = card_with(10, [0.5], [0.1, 0.2, 0.9])
+  expect decided.pairs().undecided == 0
+  expect decided.ranking_score() == Bounds { low: 0.666_666_666_666, high: 0.666_666_666_667 }
 }
 
 test "one misranked case in a full scorecard keeps the lower bound under 1" {
@@ -60,10 +63,42 @@ test "one misranked case in a full scorecard keeps the lower bound under 1" {
   expect card.ranking_score() == Bounds { low: 0.999_999_999_999, high: 1 }
 }
 
+test "one pair in four trillion keeps a bound off 1, or off 0" {
+  (is_positive, won, bounds) = each(
+    (true, 3_999_999_999_999, Bounds { low: 0.999_999_999_999, high: 1 }),
+    (false, 1, Bounds { low: 0, high: 0.000_000_000_001 }),
+  )
+
+  var card = Scorecard(10)
+  add_many(edit card, 10, Case { probability: 0.9, is_positive }, 1_999_999)
+  card.add(0.2, is_positive)
+  add_many(edit card, 10, Case { probability: 0.1, is_positive: not is_positive }, 1_999_999)
+  card.add(0.3, not is_positive)
+  expect card.pairs() == Pairs { all: 4_000_000_000_000, won, undecided: 0 }
+  expect card.ranking_score() == bounds
+}
+
+test "a scorecard that an earlier version saved keeps its text, and gives its bounds" {
+  saved = `{"edges":{"starts":[0,0.5,1]},"bins":[`
+    + `{"positives":1,"negatives":1,"predicted_ticks":"2305843009213693952"},`
+    + `{"positives":1,"negatives":0,"predicted_ticks":"3458764513820540928"},`
+    + `{"positives":0,"negatives":0,"predicted_ticks":"0"}],"positives":2,"negatives":1}`
+  card = json.decode<Scorecard>(saved)
+  expect json.encode(card) == saved
+  expect card.ranking_score() == Bounds { low: 0.5, high: 1 }
+}
+
 test "the bounds can be shown as percentages, and a month of them added up" {
   card = card_with(10, positives: [0.95, 0.72, 0.35], negatives: [0.05, 0.31, 0.64])
   score = card.ranking_score() else panic("there are cases of both kinds")
-  expect "{score.low * 100}" == "77.777777777700"
-  expect "{score.high * 100}" == "88.888888888900"
-  expect "{List.filled(30, score.low).sum()}" == "23.333333333310"
+  expect score.low * 100 == 77.777_777_777_7
+  expect score.high * 100 == 88.888_888_888_9
+  expect List.filled(30, score.low).sum() == 23.333_333_333_31
+}
+
+test "there's room for a million times the highest bound" {
+  score = card_with(10, [0.9], [0.1]).ranking_score() else panic("there are cases of both kinds")
+  bound = each(score.low, score.high)
+  expect bound * 1_000_000 == 1_000_000
+  expect List.filled(1_000_000, bound).sum() == 1_000_000
 }

@@ -10,6 +10,8 @@ test "the example gives what README.md shows" {
   best = card.cheapest(prices)
   expect (best.threshold, best.cost(prices), best.recall()) == (0.7, 1, some(2.0 / 3.0))
   expect card.ranking_score() == Bounds { low: 0.777_777_777_777, high: 0.888_888_888_889 }
+  expect card.ranking_score().map(score => "{score.low} to {score.high}")
+    == "0.777777777777 to 0.888888888889"
 }
 
 test "fewer than 1 step panics" {
