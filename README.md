@@ -57,7 +57,7 @@ The proofs compare a scorecard with the list of all the cases that were added or
 - `Scorecard(steps)` has just the edges i / steps, for i from 0 to `steps`, and infinity. `with_edges` has just yours, 0, 1 and infinity, and fails only for the reasons above, naming the first edge that's wrong.
 - Each case is counted once, in its bin, and a merged scorecard equals one that had seen the cases of both. `add` and `merge` fail only for the reasons above, give the right one, and then change nothing.
 - All four counts are exact, at every edge.
-- The true ranking score is within the bounds, whether a tie counts as a loss, a win or half of one. Apart from rounding in the last place, they differ by no more than the share of pairs whose cases are in one bin.
+- The true ranking score is within the bounds, whether a tie counts as a loss, a win or half of one. Each is a share of the counts from `pairs()`, rounded outward by less than one in the twelfth decimal place. Apart from that rounding, they differ by no more than the share of pairs whose cases are in one bin.
 - Multiplying a bound by any whole number from minus a million to a million, or adding up a million bounds, never overflows and gives the exact result. That holds for every scorecard, of any size.
 - No edge costs less than the recommended one, and nor does flagging everything or nothing. If edges tie, the highest is recommended.
 - Precision, recall, both calibration rates and the ranking score are undefined exactly when their denominators are empty. Precision, recall and the observed rate are otherwise the right counts divided as floats.

@@ -59,6 +59,7 @@ pub fn Scorecard.ranking_score(self) -> Bounds? {
   }
 
   claim if result is some(bounds) { 0 <= bounds.low <= bounds.high <= 1 and @is_tight(bounds) }
+  claim if result is some(bounds) { bounds.are_rounded_from(@pairs()) }
 
   pairs = @pairs()
   if pairs.all == 0 { return none }
@@ -96,6 +97,15 @@ pub spec fn Bounds.hold_for(self, cases: [Case]) -> Bool {
 pub spec fn Scorecard.is_tight(self, bounds: Bounds) -> Bool {
   (bounds.high.units - bounds.low.units - 2) * (@positives * @negatives)
     < @bins.sum(bin => bin.positives * bin.negatives) * Score(1).units
+}
+
+// Whether each bound is its share of the pairs, rounded outward by less than one in the twelfth
+// place. That's spelled out, since the other claims would hold for a Score with any fewer places.
+pub spec fn Bounds.are_rounded_from(self, pairs: Pairs) -> Bool {
+  one = 1_000_000_000_000
+  Score(1).units == one
+    and 0 <= pairs.won * one - @low.units * pairs.all < pairs.all
+    and 0 <= @high.units * pairs.all - (pairs.won + pairs.undecided) * one < pairs.all
 }
 
 // The number of pairs in which the positive case scores higher than the negative one.
