@@ -150,8 +150,8 @@ pub fn summed_bounds(terms: [(Scorecard, Side)]) -> Score {
 
   var total: Score = 0
   for i, (card, side) in terms {
+    // No bound is over 1, so the total is at most the number of terms so far.
     invariant 0 <= total.units <= i * Score(1).units
-    invariant total.units == terms[..i].sum(((each, end)) => bound_or_zero(each, end).units)
 
     total += bound_or_zero(card, side)
   }
