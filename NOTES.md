@@ -10,6 +10,8 @@
 7. Calibration compares what was really predicted in a bin with what really happened there. A bin's predicted rate is never outside that bin.
 8. A scorecard that I saved reads back as it was. One whose counts don't add up, or whose predictions don't belong in their bins, is refused.
 9. Multiplying a ranking bound by a whole number up to a million, or adding up a million bounds, never stops my program, and the result is exact.
+10. A coarsened or combined scorecard equals the one that I'd have had by starting with its edges and adding the same cases, and saves and reads back like any other. Those that I gave are unchanged.
+11. No threshold at all would have cost me less than the cost floor, and the floor is never above the recommendation's cost.
 
 ## Other rules
 - A prediction that equals the threshold is flagged, at 0 and at 1 too.
@@ -20,6 +22,10 @@
 - F32 predictions have no call of their own, and are widened to F64s. README.md gives the way around.
 - A scorecard with no cases still gives a recommendation. Every edge ties at no cost, so it's to flag nothing.
 - Edges that repeat or are out of order are refused, and not sorted.
-- Scorecards merge if their edges are equal, whether they were made by `Scorecard(steps)` or `with_edges`.
-- Merging the same scorecard twice counts its cases twice.
+- Scorecards merge if their edges are equal, however each was made.
+- Merging or combining the same scorecard twice counts its cases twice.
 - A prediction or an edge of -0.0 is taken as 0. An edge that's written that way in a saved scorecard keeps its sign, but still equals 0.
+- If the digits and the places of crowded edges are both wrong, the error names the digits.
+- A list to coarsen to can't name infinity, just as `with_edges` can't. If its first wrong number breaks one of `with_edges`'s rules and also isn't an edge, the error is the one that `with_edges` would give.
+- Groups can leave an empty bin below 1, since the edge just above the highest case may be kept.
+- A bin can hold only one number if no F64 lies between its edges. The cost floor splits any other bin, even if the sum of its predictions shows that they were all the same.
