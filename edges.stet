@@ -17,6 +17,22 @@ pub EdgeError is Shown {
   }
 }
 
+const most_digits = 4
+
+// With more, an F64 couldn't tell all the edges near 1 apart.
+const most_places = 15
+
+pub type CrowdingError = digits_out_of_range | places_out_of_range
+
+pub CrowdingError is Shown {
+  fn text(self) -> Text {
+    match self {
+      :digits_out_of_range => "the number of significant digits must be from 1 to {most_digits}"
+      :places_out_of_range => "the number of decimal places must be from 1 to {most_places}"
+    }
+  }
+}
+
 // Bin i holds the probabilities from edge i up to, but not including, edge i + 1. The last edge is
 // infinity, which isn't stored. So the last bin holds only 1.
 pub type Edges { pub readonly starts: List<Probability> }
@@ -62,6 +78,28 @@ pub fn Edges.evenly_spaced(steps: Int) -> Edges {
   // A division gives the same float as the literal 0.3, where 3 * 0.1 wouldn't.
   var starts: List<Probability> = List.filled_by(steps, i => F64(i) / F64(steps))
   starts.push(1.0)
+  Edges { starts }
+}
+
+// Returns every decimal from 0 to 0.5 with at most these significant digits and decimal places, and
+// 1 minus each of them.
+pub fn Edges.crowded(digits: Int, places: Int) -> Edges fails CrowdingError {
+  if not 1 <= digits <= most_digits { fail :digits_out_of_range }
+  if not 1 <= places <= most_places { fail :places_out_of_range }
+
+  var starts = List<Probability>()
+  for place in 1..places + 1 {
+    one = 10.pow(place)
+    for units in 0..min(10.pow(digits), one / 2 + 1) {
+      // Dividing whole numbers gives the float that a user would type, where 1.0 - 0.07 wouldn't.
+      starts.push(F64(units) / F64(one))
+      starts.push(F64(one - units) / F64(one))
+    }
+  }
+
+  // Some were found more than once, such as 0.1 and 0.10.
+  starts.sort()
+  starts.dedup()
   Edges { starts }
 }
 

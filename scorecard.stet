@@ -14,6 +14,7 @@ part calibration, confusion, costs, ranking, proofs/counting, proofs/fitting, pr
 
 pub type Probability = edges.Probability
 pub type EdgeError = edges.EdgeError
+pub type CrowdingError = edges.CrowdingError
 
 // A scorecard is too full once its total would no longer fit in an Int.
 pub type CountError = not_a_probability | different_edges | too_full
@@ -84,6 +85,13 @@ pub fn Scorecard.with_edges(chosen: [F64]) -> Scorecard fails EdgeError {
   claim if succeeds { are_chosen_edges(result.thresholds(), chosen) }
 
   empty(Edges.of(chosen))
+}
+
+// Returns an empty scorecard whose edges crowd near 0 and 1, as real predictions do. They're every
+// decimal from 0 to 0.5 with at most these significant digits (1 to 4) and decimal places (1 to
+// 15), and 1 minus each of them.
+pub fn Scorecard.with_crowded_edges(digits: Int, places: Int) -> Scorecard fails CrowdingError {
+  empty(Edges.crowded(digits, places))
 }
 
 fn empty(take edges: Edges) -> Scorecard {

@@ -1,7 +1,6 @@
 import json
 import scorecard { Scorecard }
-
-fn thresholds(card: Scorecard) -> List<F64> { card.confusions().map(row => row.threshold) }
+import ./samples { thresholds }
 
 test "even edges are the decimals that a user would type, however fine they are" {
   places = each(1..=4)

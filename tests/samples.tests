@@ -70,3 +70,5 @@ pub fn card_with(steps: Int, positives: [F64], negatives: [F64]) -> Scorecard {
   for probability in negatives { card.add(probability, false) }
   card
 }
+
+pub fn thresholds(card: Scorecard) -> List<F64> { card.confusions().map(row => row.threshold) }
