@@ -17,6 +17,15 @@ pub EdgeError is Shown {
   }
 }
 
+// A number that isn't one of a scorecard's edges, by its position in a list, counting from 0.
+pub data NotAnEdge { index: Int }
+
+pub NotAnEdge is Shown {
+  fn text(self) -> Text {
+    "the edge at index {@index} isn't one of this scorecard's edges"
+  }
+}
+
 const most_digits = 4
 
 // With more, an F64 couldn't tell all the edges near 1 apart.
@@ -101,6 +110,20 @@ pub fn Edges.crowded(digits: Int, places: Int) -> Edges fails CrowdingError {
   starts.sort()
   starts.dedup()
   Edges { starts }
+}
+
+// Returns what `Edges.of` would, so long as each of the chosen edges is one of these.
+pub fn Edges.only(self, chosen: [F64]) -> Edges fails EdgeError | NotAnEdge {
+  index = chosen.find_where(number => not @has(number)) else return Edges.of(chosen)
+
+  // A fault of another kind is reported instead, unless it comes later.
+  _ = Edges.of(chosen[..index + 1])
+  fail NotAnEdge { index }
+}
+
+// Returns whether a number is one of the edges from 0 to 1.
+pub fn Edges.has(self, number: F64) -> Bool {
+  Probability.of(number) is some(probability) and @starts[@bin_of(probability)] == probability
 }
 
 pub fn Edges.bin_count(self) -> Size { @starts.size }

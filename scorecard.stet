@@ -10,11 +10,19 @@ must only panic explicitly
 import json { Json }
 import ./edges { Edges, highest_below }
 
-part calibration, confusion, costs, ranking, proofs/counting, proofs/fitting, proofs/pairs
+part calibration
+part coarsening
+part confusion
+part costs
+part ranking
+part proofs/counting
+part proofs/fitting
+part proofs/pairs
 
 pub type Probability = edges.Probability
 pub type EdgeError = edges.EdgeError
 pub type CrowdingError = edges.CrowdingError
+pub type NotAnEdge = edges.NotAnEdge
 
 // A scorecard is too full once its total would no longer fit in an Int.
 pub type CountError = not_a_probability | different_edges | too_full
@@ -34,6 +42,8 @@ pub type Count = Int where it >= 0
 type Bin { positives: Count, negatives: Count, predicted_ticks: i128 }
   claim 0 <= @predicted_ticks <= (@positives + @negatives) * ticks_in_one,
     "the predictions must average between 0 and 1"
+
+const empty_bin = Bin { positives: 0, negatives: 0, predicted_ticks: 0 }
 
 fn Bin.plus(self, other: Bin) -> Bin {
   require @positives + @negatives + other.positives + other.negatives <= Int.max_value()
@@ -95,7 +105,7 @@ pub fn Scorecard.with_crowded_edges(digits: Int, places: Int) -> Scorecard fails
 }
 
 fn empty(take edges: Edges) -> Scorecard {
-  bins = List.filled(edges.bin_count(), Bin { positives: 0, negatives: 0, predicted_ticks: 0 })
+  bins = List.filled(edges.bin_count(), empty_bin)
   Scorecard { edges, bins, positives: 0, negatives: 0 }
 }
 

@@ -72,3 +72,23 @@ pub fn card_with(steps: Int, positives: [F64], negatives: [F64]) -> Scorecard {
 }
 
 pub fn thresholds(card: Scorecard) -> List<F64> { card.confusions().map(row => row.threshold) }
+
+pub fn counts(card: Scorecard) -> List<Int> { card.calibration().map(row => Int(row.count)) }
+
+// Returns a scorecard with these edges, other than infinity, that was given these cases.
+pub fn started_with(edges: [F64], cases: [Case]) -> Scorecard {
+  var card = Scorecard.with_edges(edges.filter(edge => edge != F64.infinity()))
+  for case in cases { card.add(case.probability, case.is_positive) }
+  card
+}
+
+// Adds eight cases from an overconfident filter.
+pub fn with_overconfident_cases(take card: Scorecard) -> Scorecard {
+  for probability in [0.99995, 0.9995, 0.9992, 0.35] { card.add(probability, true) }
+  for probability in [0.9985, 0.995, 0.002, 0.0004] { card.add(probability, false) }
+  card
+}
+
+pub fn fine_card() -> Scorecard {
+  with_overconfident_cases(Scorecard.with_crowded_edges(digits: 1, places: 6))
+}
