@@ -7,6 +7,39 @@ pub fn Scorecard.coarsened_to(self, chosen: [F64]) -> Scorecard fails EdgeError 
   @joined(@edges.only(chosen))
 }
 
+pub data TooFewGroups {}
+
+pub TooFewGroups is Shown {
+  fn text(self) -> Text { "there must be at least 1 group" }
+}
+
+// Returns a scorecard with the same cases in about equal groups. For each k from 1 to `groups - 1`,
+// it keeps the lowest edge that has at least k / groups of the cases below it. Several may be the
+// same edge, which leaves fewer groups. 0, 1 and infinity are always kept.
+pub fn Scorecard.in_groups(self, groups: Int) -> Scorecard fails TooFewGroups {
+  if groups < 1 { fail TooFewGroups {} }
+
+  // This goes through the edges and not the groups, of which there may be far more.
+  var ends_a_group: List<Bool> = [false], below = 0
+  for bin in @bins[..@bins.size - 1] {
+    before = below
+    below += bin.positives + bin.negatives
+    ends_a_group.push(completes_a_group(before, below, @total(), groups))
+  }
+
+  @joined(@edges.keeping(ends_a_group))
+}
+
+// Whether a count that rises from `before` to `after` reaches k / groups of the total on the way,
+// for some k from 1 to `groups - 1`.
+fn completes_a_group(before: Count, after: Count, total: Count, groups: Int) -> Bool {
+  require before <= after <= total, groups >= 1
+
+  if before == after { return false }
+  next = i128(before) * groups / total + 1
+  next < groups and next * total <= i128(after) * groups
+}
+
 // Joins the bins that lie between each two of these edges, which are some of this scorecard's.
 fn Scorecard.joined(self, take kept: Edges) -> Scorecard {
   var bins = List<Bin>(), start = 0

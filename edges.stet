@@ -121,6 +121,19 @@ pub fn Edges.only(self, chosen: [F64]) -> Edges fails EdgeError | NotAnEdge {
   fail NotAnEdge { index }
 }
 
+// Returns the edges that are marked, by position, along with 0 and 1.
+pub fn Edges.keeping(self, is_marked: [Bool]) -> Edges {
+  require is_marked.size == @starts.size
+
+  var starts: List<Probability> = [0.0]
+  for i in 1..@starts.size - 1 {
+    if is_marked[i] { starts.push(@starts[i]) }
+  }
+
+  starts.push(1.0)
+  Edges { starts }
+}
+
 // Returns whether a number is one of the edges from 0 to 1.
 pub fn Edges.has(self, number: F64) -> Bool {
   Probability.of(number) is some(probability) and @starts[@bin_of(probability)] == probability

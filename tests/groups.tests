@@ -1,0 +1,68 @@
+import json
+import scorecard { Case, Scorecard, TooFewGroups }
+import ./samples { Sample, add_many, card_with, counts, fine_card, started_with, thresholds }
+
+const infinity = F64.infinity()
+
+type Groups = Int where 1 <= it <= 40
+
+// Finds the edge for each k in turn, by counting the cases themselves.
+fn group_edges(sample: Sample, groups: Int) -> List<F64> {
+  cases = sample.cases()
+  var kept = List<F64>()
+  for k in 1..groups {
+    lowest = sample.thresholds().first_where(
+      edge => cases.count(case => case.probability < edge) * groups >= k * cases.size
+    ) else panic("infinity has every case below it")
+    kept.push_unique(lowest)
+  }
+
+  kept
+}
+
+test "each group ends at the lowest edge with its share below" (sample: Sample, groups: Groups) {
+  grouped = sample.card().in_groups(groups)
+  expect grouped == started_with(group_edges(sample, groups), sample.cases())
+  expect json.decode<Scorecard>(json.encode(grouped)) == grouped
+}
+
+test "eight cases make four equal groups, or three that are nearly equal" {
+  fine = fine_card()
+  expect thresholds(fine.in_groups(4)) == [0.0, 0.003, 0.996, 0.9993, 1.0, infinity]
+  expect counts(fine.in_groups(4)) == [2, 2, 2, 2, 0]
+  expect thresholds(fine.in_groups(3)) == [0.0, 0.4, 0.9993, 1.0, infinity]
+  expect counts(fine.in_groups(3)) == [3, 3, 2, 0]
+  expect fine == fine_card()
+}
+
+test "one group, or no cases, leaves only 0, 1 and infinity" {
+  expect thresholds(fine_card().in_groups(1)) == [0.0, 1.0, infinity]
+  expect Scorecard.with_crowded_edges(digits: 1, places: 6).in_groups(10) == Scorecard(1)
+}
+
+test "fewer than 1 group is refused" {
+  expect fine_card().in_groups(each(0, -1, Int.min_value())) fails TooFewGroups {}
+  expect "{TooFewGroups {}}" == "there must be at least 1 group"
+}
+
+test "the most groups give each case its own bin, at once" {
+  grouped = fine_card().in_groups(9_223_372_036_854_775_807)
+  expect thresholds(grouped)
+    == [0.0, 0.0005, 0.003, 0.4, 0.996, 0.999, 0.9993, 0.9996, 0.99996, 1.0, infinity]
+  expect counts(grouped) == [1, 1, 1, 1, 1, 1, 1, 1, 0, 0]
+}
+
+test "cases in one bin stay in one group" {
+  expect thresholds(card_with(10, [0.55, 0.55], [0.55]).in_groups(3)) == [0.0, 0.6, 1.0, infinity]
+  expect thresholds(card_with(10, [1.0, 1.0], [1.0]).in_groups(3)) == [0.0, 1.0, infinity]
+}
+
+test "a share is judged exactly, though floats couldn't" {
+  // Of 2^63 - 1 cases, 2^62 - 1 are just under half.
+  var card = Scorecard(4)
+  add_many(edit card, 4, Case { probability: 0.1, is_positive: false }, (1 << 62) - 1)
+  card.add(0.3, true)
+  add_many(edit card, 4, Case { probability: 0.6, is_positive: true }, (1 << 62) - 1)
+  expect thresholds(card.in_groups(2)) == [0.0, 0.5, 1.0, infinity]
+  expect card.in_groups(Int.max_value()) == card
+}
