@@ -40,6 +40,15 @@ fn completes_a_group(before: Count, after: Count, total: Count, groups: Int) -> 
   next < groups and next * total <= i128(after) * groups
 }
 
+// Returns a scorecard with the cases of both, and just the edges that both have. Unlike `merge`, it
+// may lose detail, and it only fails if there would be too many cases.
+pub fn Scorecard.combined_with(self, other: Scorecard) -> Scorecard fails CountError {
+  common = @edges.shared_with(other.edges)
+  var both = @joined(common)
+  both.merge(other.joined(common))
+  both
+}
+
 // Joins the bins that lie between each two of these edges, which are some of this scorecard's.
 fn Scorecard.joined(self, take kept: Edges) -> Scorecard {
   var bins = List<Bin>(), start = 0

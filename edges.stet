@@ -134,6 +134,10 @@ pub fn Edges.keeping(self, is_marked: [Bool]) -> Edges {
   Edges { starts }
 }
 
+pub fn Edges.shared_with(self, other: Edges) -> Edges {
+  @keeping(@starts.map(edge => other.has(edge)))
+}
+
 // Returns whether a number is one of the edges from 0 to 1.
 pub fn Edges.has(self, number: F64) -> Bool {
   Probability.of(number) is some(probability) and @starts[@bin_of(probability)] == probability

@@ -1,7 +1,7 @@
 // Mixes every call that makes or changes a scorecard, and compares it with a kept list of cases.
 import json
 import scorecard { Case, Scorecard }
-import ./samples { Prediction, Sample }
+import ./samples { Prediction, Sample, started_with, thresholds }
 
 type Step =
   | add(Prediction, Bool)
@@ -42,5 +42,40 @@ test "a scorecard holds just the cases that it accepted" (sample: Sample, histor
 
     expect card == sample.card_of(kept)
     expect (card.positives, card.total()) == (kept.count(case => case.is_positive), kept.size)
+  }
+}
+
+type Reshaping =
+  | add(Prediction, Bool)
+  | drop_an_edge(u8)
+  | group(u8)
+  | combine(Sample)
+  | save_and_read
+
+test "coarsening and combining keep every case, in any order" (
+  sample: Sample,
+  steps: List<Reshaping>,
+) {
+  var card = sample.card(), kept = sample.cases()
+  for step in steps {
+    match step {
+      :add(prediction, is_positive) => {
+        card.add(prediction.value(), is_positive)
+        kept.push(Case { probability: prediction.value(), is_positive })
+      }
+      :drop_an_edge(position) => {
+        var chosen = thresholds(card).filter(edge => edge <= 1.0)
+        _ = chosen.remove(Int(position) % chosen.size)
+        card = card.coarsened_to(chosen)
+      }
+      :group(extra) => card = card.in_groups(Int(extra) + 1)
+      :combine(other) => {
+        card = card.combined_with(other.card())
+        kept += other.cases()
+      }
+      :save_and_read => card = json.decode<Scorecard>(json.encode(card))
+    }
+
+    expect card == started_with(thresholds(card), kept)
   }
 }
