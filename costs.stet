@@ -1,4 +1,4 @@
-// The threshold whose mistakes cost the least.
+// The threshold whose mistakes cost the least, and how much less one between the edges might cost.
 part of scorecard
 
 // A whole number of any unit, such as cents or seconds, so that totals compare exactly.
@@ -65,6 +65,36 @@ fn last_cheapest(rows: [Confusion], prices: Prices) -> Int {
   }
 
   best
+}
+
+// The bin of the cases with `low <= probability < high`.
+pub data BinEdges { low: F64, high: F64 }
+
+pub data CostFloor {
+  cost: i128,
+  // Where to count more finely. It's none if the recommendation already costs no more than this.
+  bin: BinEdges?,
+}
+
+// Returns the least that any threshold could have cost, whether or not it's an edge, had the cases
+// in each bin fallen in the luckiest order. If that's less than `cheapest` costs, it also names the
+// bin in which it's reached, or the highest of those that tie.
+pub fn Scorecard.cost_floor(self, prices: Prices) -> CostFloor {
+  rows = @confusions()
+  var floor = CostFloor { cost: rows[last_cheapest(rows, prices)].cost(prices), bin: none }
+  for i in reverse 0..rows.size - 1 {
+    bin = BinEdges { low: rows[i].threshold, high: rows[i + 1].threshold }
+
+    // No threshold can split a bin that holds only one number.
+    if highest_below(bin.high) == bin.low { continue }
+
+    // At best, it flags all of the bin's positive cases and none of its negative ones.
+    cost = i128(rows[i + 1].false_positives) * prices.false_positive
+      + i128(rows[i].false_negatives) * prices.false_negative
+    if cost < floor.cost { floor = CostFloor { cost, bin } }
+  }
+
+  floor
 }
 
 // What a threshold's mistakes would cost, counted case by case.

@@ -1,16 +1,5 @@
 import scorecard { Case, Prices, Scorecard }
-import ./samples { Sample, add_many, card_with }
-
-fn bill(cases: [Case], threshold: F64, prices: Prices) -> i128 {
-  var total: i128 = 0
-  for case in cases {
-    is_flagged = case.probability >= threshold
-    if is_flagged and not case.is_positive { total += prices.false_positive }
-    if case.is_positive and not is_flagged { total += prices.false_negative }
-  }
-
-  total
-}
+import ./samples { Sample, add_many, bill, card_with }
 
 test "no edge is cheaper, and no higher edge is as cheap" (sample: Sample, prices: Prices) {
   best = sample.card().cheapest(prices)

@@ -1,5 +1,5 @@
 // Generated data sets for the tests, which use the package as any other program would.
-import scorecard { Case, Scorecard }
+import scorecard { Case, Prices, Scorecard }
 
 // Random floats seldom tie or land on an edge, so most predictions are at or beside a tenth.
 pub type Tenths = Int where 0 <= it <= 10
@@ -91,4 +91,16 @@ pub fn with_overconfident_cases(take card: Scorecard) -> Scorecard {
 
 pub fn fine_card() -> Scorecard {
   with_overconfident_cases(Scorecard.with_crowded_edges(digits: 1, places: 6))
+}
+
+// Returns what a threshold's mistakes cost, case by case.
+pub fn bill(cases: [Case], threshold: F64, prices: Prices) -> i128 {
+  var total: i128 = 0
+  for case in cases {
+    is_flagged = case.probability >= threshold
+    if is_flagged and not case.is_positive { total += prices.false_positive }
+    if case.is_positive and not is_flagged { total += prices.false_negative }
+  }
+
+  total
 }
