@@ -1,5 +1,6 @@
-// Judges a made-up spam filter. Two mail servers each count a million messages, and send their
-// scorecards to be merged.
+// Judges a made-up spam filter. Two mail servers each count a million messages finely, and send
+// their scorecards to be merged. The tables are coarsened afterwards, so that they're short enough
+// to read.
 import json
 import random
 import scorecard { Prices, Scorecard }
@@ -10,7 +11,7 @@ const prices = Prices { false_positive: 2, false_negative: 1 }
 
 // Returns one server's scorecard, as JSON.
 fn run_server(seed: u64) -> Text {
-  var rng = random.new(seed), card = Scorecard(10)
+  var rng = random.new(seed), card = Scorecard.with_crowded_edges(digits: 2, places: 9)
   for _ in 0..1_000_000 {
     is_spam = rng.chance(0.3)
     evidence = rng.normal() + if is_spam { 1.0 } else { -1.0 }
@@ -49,7 +50,7 @@ fn print_thresholds(card: Scorecard) {
 }
 
 fn print_calibration(card: Scorecard) {
-  var rows: List<List<Text>> = [["bin from", "messages", "predicted", "observed"]]
+  var rows: List<List<Text>> = [["group from", "messages", "predicted", "observed"]]
   for bin in card.calibration() {
     rows.push(["{bin.low}", "{bin.count}", percent(bin.predicted), percent(bin.observed)])
   }
@@ -57,13 +58,7 @@ fn print_calibration(card: Scorecard) {
   print_table(rows)
 }
 
-fn main() {
-  var card = json.decode<Scorecard>(run_server(1))
-  card.merge(json.decode<Scorecard>(run_server(2)))
-  Console.print("Of {card.total()} messages, {card.positives} were spam.\n")
-  print_thresholds(card)
-  print_calibration(card)
-
+fn print_verdict(card: Scorecard) {
   if card.ranking_score() is some(bounds) {
     // Rounding outward keeps the true score between them.
     low = bounds.low.round(3, :floor) else panic("a score is at most 1")
@@ -73,4 +68,26 @@ fn main() {
 
   best = card.cheapest(prices)
   Console.print("It's cheapest to flag from {best.threshold}, at a cost of {best.cost(prices)}.")
+
+  floor = card.cost_floor(prices)
+  if floor.bin is some(bin) {
+    Console.print("The cost floor is {floor.cost}, in the bin from {bin.low} to {bin.high}.")
+  } else {
+    Console.print("No threshold could have cost less.")
+  }
+}
+
+fn main() {
+  var card = json.decode<Scorecard>(run_server(1))
+  card.merge(json.decode<Scorecard>(run_server(2)))
+  Console.print("Of {card.total()} messages, {card.positives} were spam.\n")
+
+  tenths = card.coarsened_to([0.1, 0.2, 0.3, 0.4, 0.5, 0.6, 0.7, 0.8, 0.9])
+  print_thresholds(tenths)
+  print_calibration(card.in_groups(10))
+
+  Console.print("With an edge at each tenth:")
+  print_verdict(tenths)
+  Console.print("\nWith all the crowded edges:")
+  print_verdict(card)
 }
