@@ -1,6 +1,6 @@
-// Takes a scorecard with a million edges through saving, merging and every report. Each bin has a
-// case at both of its ends, where rounding matters most. A call that took quadratic time would
-// never finish.
+// Takes a scorecard with a million edges through saving, merging, coarsening and every report. Each
+// bin has a case at both of its ends, where rounding matters most. A call that took quadratic time
+// would never finish.
 import json
 import scorecard { Prices, Scorecard }
 
@@ -35,4 +35,13 @@ fn main() {
 
   best = card.cheapest(Prices { false_positive: 1, false_negative: 2 })
   check(best.threshold == 0.0, "it's cheapest to flag everything")
+
+  floor = card.cost_floor(Prices { false_positive: 1, false_negative: 2 })
+  check(floor.cost == steps - 1 and floor.bin?.low == 0.0, "the floor is in the lowest bin")
+
+  every_edge = tables[..steps + 1].map(row => row.threshold)
+  check(card.coarsened_to(every_edge) == card, "keeping every edge changes nothing")
+  check(card.in_groups(Int.max_value()) == card, "the most groups keep every bin that has a case")
+  check(negatives.combined_with(positives) == card, "combining equal edges is merging")
+  check(card.in_groups(10) == card.combined_with(Scorecard(10)), "ten groups are the tenths")
 }
