@@ -52,8 +52,8 @@ pub fn Scorecard.combined_with(self, other: Scorecard) -> Scorecard fails CountE
 // Joins the bins that lie between each two of these edges, which are some of this scorecard's.
 fn Scorecard.joined(self, take kept: Edges) -> Scorecard {
   var bins = List<Bin>(), start = 0
-  for i in 1..kept.bin_count() + 1 {
-    end = if i < kept.bin_count() { @edges.bin_of(kept.starts[i]) } else { @bins.size }
+  for i in 0..kept.bin_count() {
+    end = @edges.next_index_of(kept.at(i + 1), start)
     bins.push(@sum_of_bins(start, end))
     start = end
   }

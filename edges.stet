@@ -153,6 +153,13 @@ pub fn Edges.at(self, index: Int) -> F64 {
   if index < @starts.size { @starts[index] } else { F64.infinity() }
 }
 
+// Returns the position of an edge that comes after the one at `start`, by stepping up to it.
+pub fn Edges.next_index_of(self, edge: F64, start: Int) -> Int {
+  var index = start + 1
+  while @at(index) < edge { index += 1 }
+  index
+}
+
 pub fn Edges.bin_of(self, probability: Probability) -> Int {
   claim 0 <= result < @starts.size
   claim every i in 0..=@starts.size { (probability >= @at(i)) == (result >= i) }
