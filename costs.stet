@@ -80,9 +80,64 @@ pub data CostFloor {
 // in each bin fallen in the luckiest order. If that's less than `cheapest` costs, it also names the
 // bin in which it's reached, or the highest of those that tie.
 pub fn Scorecard.cost_floor(self, prices: Prices) -> CostFloor {
+  // No threshold beats it, even one outside 0 to 1.
+  claim every cases: List<Case>, threshold: F64 {
+    if @summarizes(cases) and not threshold.is_nan() {
+      result.cost <= true_cost(cases, threshold, prices)
+    }
+  } by {
+    if @summarizes(cases) and not threshold.is_nan() {
+      no_threshold_beats(self, cases, prices, result, threshold)
+    }
+  }
+
+  // It's no lower than it has to be: either the recommendation reaches it, or the named bin could.
+  claim result.cost <= @cheapest(prices).cost(prices)
+  claim (result.bin is none) == (result.cost == @cheapest(prices).cost(prices))
+  claim if result.bin is some(bin) {
+    bin.can_be_split() and any i in 0..@edges.bin_count() { bin == @bin_edges(i) }
+  }
+
+  claim every cases: List<Case> {
+    if @summarizes(cases) and result.bin is some(bin) {
+      result.cost == bin.luckiest_cost(cases, prices)
+    }
+  }
+
+  claim every cases: List<Case> {
+    if @summarizes(cases) { @no_bin_beats(result, cases, prices) }
+  }
+
+  proof edges.edges_increase(@edges)
   rows = @confusions()
-  var floor = CostFloor { cost: rows[last_cheapest(rows, prices)].cost(prices), bin: none }
+  recommended = @cheapest(prices).cost(prices)
+  floor = lowest_split(rows, prices, recommended)
+  proof named_bin_is_ours(self, rows, prices, recommended, floor)
+  prove every cases: List<Case> {
+    if @summarizes(cases) { @no_bin_beats(floor, cases, prices) }
+  } by {
+    if @summarizes(cases) {
+      tables_stand_for_bins(self, cases, rows, prices, recommended, floor)
+    }
+  }
+
+  floor
+}
+
+// Looks between each two tables for a cost that's lower than the recommended one.
+fn lowest_split(rows: [Confusion], prices: Prices, recommended: i128) -> CostFloor {
+  require rows.size > 0
+  proved require every i in 1..rows.size { 0.0 <= rows[i - 1].threshold <= 1.0 }
+  proved require every j in 0..rows.size {
+    every i in 0..j { rows[i].threshold < rows[j].threshold }
+  }
+
+  claim result.is_lowest_from(0, rows, prices, recommended)
+
+  var floor = CostFloor { cost: recommended, bin: none }
   for i in reverse 0..rows.size - 1 {
+    invariant floor.is_lowest_from(i, rows, prices, recommended)
+
     bin = BinEdges { low: rows[i].threshold, high: rows[i + 1].threshold }
 
     // No threshold can split a bin that holds only one number.
@@ -101,4 +156,34 @@ pub fn Scorecard.cost_floor(self, prices: Prices) -> CostFloor {
 pub spec fn true_cost(cases: [Case], threshold: F64, prices: Prices) -> Int {
   count_from(cases, false, threshold) * prices.false_positive
     + count_below(cases, true, threshold) * prices.false_negative
+}
+
+pub spec fn Scorecard.bin_edges(self, index: Int) -> BinEdges {
+  require 0 <= index < @edges.bin_count()
+
+  BinEdges { low: @edges.at(index), high: @edges.at(index + 1) }
+}
+
+// Whether it can hold any probability besides its low edge.
+pub spec fn BinEdges.can_be_split(self) -> Bool {
+  any probability: Probability { @low < probability < @high }
+}
+
+// What the mistakes would cost if there were none among this bin's own cases.
+pub spec fn BinEdges.luckiest_cost(self, cases: [Case], prices: Prices) -> Int {
+  count_from(cases, false, @high) * prices.false_positive
+    + count_below(cases, true, @low) * prices.false_negative
+}
+
+// Whether no bin that can be split could cost less than a floor, and none above its own as little.
+pub spec fn Scorecard.no_bin_beats(self, floor: CostFloor, cases: [Case], prices: Prices) -> Bool {
+  every i in 0..@edges.bin_count() {
+    if @bin_edges(i).can_be_split() {
+      if floor.bin is some(named) and named.low < @edges.at(i) {
+        floor.cost < @bin_edges(i).luckiest_cost(cases, prices)
+      } else {
+        floor.cost <= @bin_edges(i).luckiest_cost(cases, prices)
+      }
+    }
+  }
 }

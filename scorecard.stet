@@ -17,6 +17,7 @@ part costs
 part ranking
 part proofs/counting
 part proofs/fitting
+part proofs/floor
 part proofs/pairs
 
 pub type Probability = edges.Probability
