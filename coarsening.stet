@@ -4,6 +4,15 @@ part of scorecard
 // Returns a scorecard with the same cases and just these edges, along with 0, 1 and infinity. They
 // follow the rules of `with_edges`, and each must be an edge of this scorecard.
 pub fn Scorecard.coarsened_to(self, chosen: [F64]) -> Scorecard fails EdgeError | NotAnEdge {
+  claim succeeds == @edges.can_keep(chosen)
+  claim if fails EdgeError(error) {
+    error.is_first_fault_in(chosen) and @edges.includes_all(chosen[..error.index()])
+  }
+
+  claim if fails NotAnEdge(error) { error.is_first_fault_in(chosen, @edges) }
+  claim if succeeds { are_chosen_edges(result.thresholds(), chosen) }
+  claim if succeeds { result.has_the_cases_of(self) }
+
   @joined(@edges.only(chosen))
 }
 
@@ -51,10 +60,28 @@ pub fn Scorecard.combined_with(self, other: Scorecard) -> Scorecard fails CountE
 
 // Joins the bins that lie between each two of these edges, which are some of this scorecard's.
 fn Scorecard.joined(self, take kept: Edges) -> Scorecard {
+  proved require kept.is_part_of(@edges)
+  claim identical(result.edges, old kept)
+  claim result.has_the_cases_of(self)
+
   var bins = List<Bin>(), start = 0
   for i in 0..kept.bin_count() {
+    invariant bins.size == i and 0 <= start <= @bins.size and @edges.at(start) == kept.at(i)
+    invariant bins.sum(bin => bin.positives) == @bins[..start].sum(bin => bin.positives)
+    invariant bins.sum(bin => bin.negatives) == @bins[..start].sum(bin => bin.negatives)
+    invariant every j, bin in bins { @spans(bin, kept.at(j), kept.at(j + 1)) }
+
     end = @edges.next_index_of(kept.at(i + 1), start)
-    bins.push(@sum_of_bins(start, end))
+    bin = @sum_of_bins(start, end)
+    proof equal_edges_span_the_same(
+      self,
+      bin,
+      @edges.at(start),
+      @edges.at(end),
+      kept.at(i),
+      kept.at(i + 1),
+    )
+    bins.push(bin)
     start = end
   }
 
@@ -62,7 +89,29 @@ fn Scorecard.joined(self, take kept: Edges) -> Scorecard {
 }
 
 fn Scorecard.sum_of_bins(self, start: Int, end: Int) -> Bin {
-  var sum = empty_bin
-  for i in start..end { sum = sum.plus(@bins[i]) }
+  require 0 <= start < end <= @bins.size
+  claim result.positives == @bins[start..end].sum(bin => bin.positives)
+  claim result.negatives == @bins[start..end].sum(bin => bin.negatives)
+  claim @spans(result, @edges.at(start), @edges.at(end))
+
+  var sum = @bins[start]
+  for i in start + 1..end {
+    invariant sum.positives == @bins[start..i].sum(bin => bin.positives)
+    invariant sum.negatives == @bins[start..i].sum(bin => bin.negatives)
+    invariant @spans(sum, @edges.at(start), @edges.at(i))
+
+    spec before = sum
+    proof some_bins_fit(self, start, i + 1)
+    sum = sum.plus(@bins[i])
+    proof spans_one_more(self, before, sum, @edges.at(start), i)
+  }
+
   sum
+}
+
+// Whether this scorecard holds whatever cases another does, in its own bins.
+pub spec fn Scorecard.has_the_cases_of(self, other: Scorecard) -> Bool {
+  @positives == other.positives and @negatives == other.negatives and every cases: List<Case> {
+    if other.summarizes(cases) { @summarizes(cases) }
+  }
 }

@@ -153,6 +153,21 @@ fn Edges.sorted(take starts: List<Probability>) -> Edges {
 
 // Returns what `Edges.of` would, so long as each of the chosen edges is one of these.
 pub fn Edges.only(self, chosen: [F64]) -> Edges fails EdgeError | NotAnEdge {
+  claim succeeds == @can_keep(chosen)
+  claim if fails EdgeError(error) {
+    error.is_first_fault_in(chosen) and @includes_all(chosen[..error.index()])
+  }
+
+  claim if fails NotAnEdge(error) { error.is_first_fault_in(chosen, self) }
+  claim if succeeds { result.is_part_of(self) }
+  claim if succeeds {
+    every edge in chosen { result.starts.has(edge) }
+  }
+
+  claim if succeeds {
+    every edge in result.starts { edge == 0.0 or edge == 1.0 or chosen.has(edge) }
+  }
+
   index = chosen.find_where(number => not @has(number)) else return Edges.of(chosen)
 
   // A fault of another kind is reported instead, unless it comes later.
@@ -179,6 +194,9 @@ pub fn Edges.shared_with(self, other: Edges) -> Edges {
 
 // Returns whether a number is one of the edges from 0 to 1.
 pub fn Edges.has(self, number: F64) -> Bool {
+  claim result == @includes(number)
+
+  proof edges_increase(self)
   Probability.of(number) is some(probability) and @starts[@bin_of(probability)] == probability
 }
 
@@ -194,8 +212,19 @@ pub fn Edges.at(self, index: Int) -> F64 {
 
 // Returns the position of an edge that comes after the one at `start`, by stepping up to it.
 pub fn Edges.next_index_of(self, edge: F64, start: Int) -> Int {
+  require 0 <= start < @starts.size
+  proved require @at(start) < edge, edge == F64.infinity() or @includes(edge)
+  claim start < result <= @starts.size and @at(result) == edge
+
+  proof edges_increase(self)
   var index = start + 1
-  while @at(index) < edge { index += 1 }
+  while @at(index) < edge {
+    invariant start < index <= @starts.size and @at(index - 1) < edge
+    decreases @starts.size - index
+
+    index += 1
+  }
+
   index
 }
 
@@ -236,6 +265,37 @@ pub spec fn EdgeError.is_first_fault_in(self, chosen: [F64]) -> Bool {
     :out_of_order(i) =>
       0 < i < chosen.size and are_valid(chosen[..i]) and 0.0 <= chosen[i] <= chosen[i - 1]
   }
+}
+
+// Whether a number is one of the edges from 0 to 1.
+pub spec fn Edges.includes(self, number: F64) -> Bool {
+  any edge in @starts { edge == number }
+}
+
+pub spec fn Edges.includes_all(self, numbers: [F64]) -> Bool {
+  every number in numbers { @includes(number) }
+}
+
+pub spec fn Edges.is_part_of(self, finer: Edges) -> Bool {
+  every edge in @starts { finer.includes(edge) }
+}
+
+pub spec fn Edges.can_keep(self, chosen: [F64]) -> Bool {
+  are_valid(chosen) and @includes_all(chosen)
+}
+
+pub spec fn EdgeError.index(self) -> Int {
+  match self {
+    :not_a_probability(i) | :out_of_order(i) => i
+  }
+}
+
+// Whether it names the first number that's wrong, and the only thing that's wrong with that number.
+pub spec fn NotAnEdge.is_first_fault_in(self, chosen: [F64], edges: Edges) -> Bool {
+  0 <= @index < chosen.size
+    and are_valid(chosen[..@index + 1])
+    and edges.includes_all(chosen[..@index])
+    and not edges.includes(chosen[@index])
 }
 
 // Whether these are just the decimals from 0 to 0.5 with at most these significant digits and

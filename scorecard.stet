@@ -8,7 +8,7 @@ pub module
 must only panic explicitly
 
 import json { Json }
-import ./edges { Edges, highest_below }
+import ./edges { highest_below }
 
 part calibration
 part coarsening
@@ -18,7 +18,10 @@ part ranking
 part proofs/counting
 part proofs/fitting
 part proofs/floor
+part proofs/joining
 part proofs/pairs
+
+pub type Edges = edges.Edges
 
 pub type Probability = edges.Probability
 pub type EdgeError = edges.EdgeError
@@ -43,8 +46,6 @@ pub type Count = Int where it >= 0
 type Bin { positives: Count, negatives: Count, predicted_ticks: i128 }
   claim 0 <= @predicted_ticks <= (@positives + @negatives) * ticks_in_one,
     "the predictions must average between 0 and 1"
-
-const empty_bin = Bin { positives: 0, negatives: 0, predicted_ticks: 0 }
 
 fn Bin.plus(self, other: Bin) -> Bin {
   require @positives + @negatives + other.positives + other.negatives <= Int.max_value()
@@ -114,7 +115,7 @@ pub fn Scorecard.with_crowded_edges(digits: Int, places: Int) -> Scorecard fails
 }
 
 fn empty(take edges: Edges) -> Scorecard {
-  bins = List.filled(edges.bin_count(), empty_bin)
+  bins = List.filled(edges.bin_count(), Bin { positives: 0, negatives: 0, predicted_ticks: 0 })
   Scorecard { edges, bins, positives: 0, negatives: 0 }
 }
 

@@ -1,0 +1,83 @@
+// Why the sum of neighboring bins is the bin that one scorecard would have had in their place.
+part of scorecard
+
+// Whether a bin could stand for all of this scorecard's cases from `low` up to `high`.
+spec fn Scorecard.spans(self, bin: Bin, low: F64, high: F64) -> Bool {
+  bin.fits_between(low, high) and every cases: List<Case> {
+    if @summarizes(cases) { bin.holds(cases, low, high) }
+  }
+}
+
+proof fn some_bins_fit(card: Scorecard, start: Int, end: Int) {
+  require 0 <= start <= end <= card.bins.size
+  claim card.bins[start..end].sum(bin => bin.positives) <= card.positives
+  claim card.bins[start..end].sum(bin => bin.negatives) <= card.negatives
+}
+
+proof fn neighbors_fit(lower: Bin, upper: Bin, both: Bin, low: F64, middle: F64, high: F64) {
+  require lower.fits_between(low, middle),
+    upper.fits_between(middle, high),
+    both.is_sum_of(lower, upper)
+  claim both.fits_between(low, high) and low < middle < high
+
+  prove 0.0 <= low < middle <= 1.0 and middle < high
+
+  ticks_keep_order(low, middle)
+  ticks_keep_order(highest_below(middle), highest_below(high))
+}
+
+proof fn neighbors_hold(
+  cases: [Case],
+  lower: Bin,
+  upper: Bin,
+  both: Bin,
+  low: F64,
+  middle: F64,
+  high: F64,
+) {
+  require low < middle < high, both.is_sum_of(lower, upper)
+  require lower.holds(cases, low, middle), upper.holds(cases, middle, high)
+  claim both.holds(cases, low, high)
+
+  prove ticks_between(cases, low, high)
+    == ticks_between(cases, low, middle) + ticks_between(cases, middle, high)
+}
+
+proof fn spans_one_more(card: Scorecard, before: Bin, after: Bin, low: F64, index: Int) {
+  require 0 <= index < card.bins.size, after.is_sum_of(before, card.bins[index])
+  require card.spans(before, low, card.edges.at(index))
+  claim card.spans(after, low, card.edges.at(index + 1))
+
+  middle = card.edges.at(index)
+  high = card.edges.at(index + 1)
+  neighbors_fit(before, card.bins[index], after, low, middle, high)
+  prove every cases: List<Case> {
+    if card.summarizes(cases) { after.holds(cases, low, high) }
+  } by {
+    if card.summarizes(cases) {
+      neighbors_hold(cases, before, card.bins[index], after, low, middle, high)
+    }
+  }
+}
+
+// Equal floats needn't be identical, since 0.0 == -0.0.
+proof fn equal_edges_span_the_same(
+  card: Scorecard,
+  bin: Bin,
+  low: F64,
+  high: F64,
+  other_low: F64,
+  other_high: F64,
+) {
+  require card.spans(bin, low, high), low == other_low, high == other_high
+  claim card.spans(bin, other_low, other_high)
+
+  equal_edges_fit_the_same(bin, low, high, other_low, other_high)
+  prove every cases: List<Case> {
+    if card.summarizes(cases) { bin.holds(cases, other_low, other_high) }
+  } by {
+    if card.summarizes(cases) {
+      equal_edges_hold_the_same(bin, cases, low, high, other_low, other_high)
+    }
+  }
+}
