@@ -26,32 +26,84 @@ pub TooFewGroups is Shown {
 // it keeps the lowest edge that has at least k / groups of the cases below it. Several may be the
 // same edge, which leaves fewer groups. 0, 1 and infinity are always kept.
 pub fn Scorecard.in_groups(self, groups: Int) -> Scorecard fails TooFewGroups {
-  if groups < 1 { fail TooFewGroups {} }
-
-  // This goes through the edges and not the groups, of which there may be far more.
-  var ends_a_group: List<Bool> = [false], below = 0
-  for bin in @bins[..@bins.size - 1] {
-    before = below
-    below += bin.positives + bin.negatives
-    ends_a_group.push(completes_a_group(before, below, @total(), groups))
+  claim succeeds == (groups >= 1)
+  claim if succeeds {
+    result.has_the_cases_of(self) and result.edges.is_part_of(@edges)
   }
 
-  @joined(@edges.keeping(ends_a_group))
+  claim if succeeds {
+    every cases: List<Case> {
+      if @summarizes(cases) {
+        every i, edge in @edges.starts {
+          result.edges.includes(edge)
+            == (edge == 0.0 or edge == 1.0 or @ends_a_group(i, cases, groups))
+        }
+      }
+    }
+  }
+
+  if groups < 1 { fail TooFewGroups {} }
+  @joined(@edges.keeping(@group_ends(groups)))
+}
+
+// Marks the edges that end a group. It goes through the edges and not the groups, of which there
+// may be far more.
+fn Scorecard.group_ends(self, groups: Int) -> List<Bool> {
+  require groups >= 1
+  claim result.size == @bins.size
+  claim every cases: List<Case> {
+    if @summarizes(cases) {
+      every i in 1..result.size { result[i] == @ends_a_group(i, cases, groups) }
+    }
+  } by {
+    if @summarizes(cases) { marks_end_groups(self, cases, groups, result) }
+  }
+
+  var marks: List<Bool> = [false], below = 0
+  for i in 0..@bins.size - 1 {
+    invariant marks.size == i + 1 and below == @count_in_first(i)
+    invariant every j in 1..i + 1 {
+      marks[j] == reaches_a_share(@count_in_first(j - 1), @count_in_first(j), @total(), groups)
+    }
+
+    proof some_bins_fit(self, 0, i + 1)
+    before = below
+    below += @bins[i].positives + @bins[i].negatives
+    marks.push(completes_a_group(before, below, @total(), groups))
+  }
+
+  marks
 }
 
 // Whether a count that rises from `before` to `after` reaches k / groups of the total on the way,
 // for some k from 1 to `groups - 1`.
 fn completes_a_group(before: Count, after: Count, total: Count, groups: Int) -> Bool {
   require before <= after <= total, groups >= 1
+  claim result == reaches_a_share(before, after, total, groups)
 
   if before == after { return false }
   next = i128(before) * groups / total + 1
+  proof next_share_decides(before, after, total, groups, next)
   next < groups and next * total <= i128(after) * groups
 }
 
 // Returns a scorecard with the cases of both, and just the edges that both have. Unlike `merge`, it
 // may lose detail, and it only fails if there would be too many cases.
 pub fn Scorecard.combined_with(self, other: Scorecard) -> Scorecard fails CountError {
+  claim succeeds == (@total() + other.total() <= Int.max_value())
+  claim if fails { fails :too_full }
+  claim if succeeds {
+    every number: F64 {
+      result.edges.includes(number) == (@edges.includes(number) and other.edges.includes(number))
+    }
+  }
+
+  claim if succeeds {
+    every ours: List<Case>, theirs: List<Case> {
+      if @summarizes(ours) and other.summarizes(theirs) { result.summarizes(ours + theirs) }
+    }
+  }
+
   common = @edges.shared_with(other.edges)
   var both = @joined(common)
   both.merge(other.joined(common))
@@ -114,4 +166,19 @@ pub spec fn Scorecard.has_the_cases_of(self, other: Scorecard) -> Bool {
   @positives == other.positives and @negatives == other.negatives and every cases: List<Case> {
     if other.summarizes(cases) { @summarizes(cases) }
   }
+}
+
+// Whether an edge is the lowest that has k / groups of the cases below it, for some k from 1 to
+// `groups - 1`.
+pub spec fn Scorecard.ends_a_group(self, index: Int, cases: [Case], groups: Int) -> Bool {
+  require 0 <= index <= @edges.bin_count()
+
+  any k in 1..groups {
+    has_share_below(cases, @edges.at(index), k, groups)
+      and every lower in 0..index { not has_share_below(cases, @edges.at(lower), k, groups) }
+  }
+}
+
+pub spec fn has_share_below(cases: [Case], edge: F64, k: Int, groups: Int) -> Bool {
+  cases.count(case => case.probability < edge) * groups >= k * cases.size
 }

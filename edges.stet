@@ -178,9 +178,24 @@ pub fn Edges.only(self, chosen: [F64]) -> Edges fails EdgeError | NotAnEdge {
 // Returns the edges that are marked, by position, along with 0 and 1.
 pub fn Edges.keeping(self, is_marked: [Bool]) -> Edges {
   require is_marked.size == @starts.size
+  claim result.is_part_of(self)
+  claim every i, edge in @starts {
+    result.includes(edge) == (edge == 0.0 or edge == 1.0 or is_marked[i])
+  }
 
+  proof edges_increase(self)
   var starts: List<Probability> = [0.0]
   for i in 1..@starts.size - 1 {
+    invariant starts.size > 0 and starts[0] == 0.0 and starts[starts.size - 1] < @starts[i]
+    invariant every j in 1..starts.size { starts[j - 1] < starts[j] }
+    invariant every edge in starts {
+      any j in 0..i { @starts[j] == edge and (j == 0 or is_marked[j]) }
+    }
+
+    invariant every j in 1..i {
+      if is_marked[j] { starts.has(@starts[j]) }
+    }
+
     if is_marked[i] { starts.push(@starts[i]) }
   }
 
@@ -189,6 +204,11 @@ pub fn Edges.keeping(self, is_marked: [Bool]) -> Edges {
 }
 
 pub fn Edges.shared_with(self, other: Edges) -> Edges {
+  claim result.is_part_of(self) and result.is_part_of(other)
+  claim every edge in @starts {
+    if other.includes(edge) { result.includes(edge) }
+  }
+
   @keeping(@starts.map(edge => other.has(edge)))
 }
 

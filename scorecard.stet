@@ -18,6 +18,7 @@ part ranking
 part proofs/counting
 part proofs/fitting
 part proofs/floor
+part proofs/groups
 part proofs/joining
 part proofs/pairs
 
