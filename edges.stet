@@ -3,6 +3,8 @@
 
 import json { Json }
 
+part proofs/listing
+
 pub type Probability = F64 where 0.0 <= it <= 1.0
 
 // Each case holds the position of the edge that's wrong, counting from 0.
@@ -327,7 +329,7 @@ pub spec fn are_crowded(starts: [Probability], digits: Int, places: Int) -> Bool
     and every place in 1..=places { has_decimals(starts, place, 10.power(digits)) }
 }
 
-spec fn is_crowded(edge: F64, digits: Int, places: Int) -> Bool {
+pub spec fn is_crowded(edge: F64, digits: Int, places: Int) -> Bool {
   require 1 <= digits <= 4, 1 <= places <= 15
 
   any place in 1..=places {
@@ -361,11 +363,4 @@ pub proof fn edges_increase(edges: Edges) {
   claim every j in 0..=edges.starts.size {
     every i in 0..j { edges.at(i) < edges.at(j) }
   }
-}
-
-proof fn decimals_remain(before: [Probability], after: [Probability], place: Int, limit: Int) {
-  require 1 <= place <= 15,
-    has_decimals(before, place, limit),
-    every edge in before { after.has(edge) }
-  claim has_decimals(after, place, limit)
 }

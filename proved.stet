@@ -2,19 +2,22 @@
 // claims are about any list of cases that a scorecard summarizes. These make the calls as a user
 // would, to show that the claims join up, from the cases that go in to the reports that come out.
 import json
-import ./scorecard { Bounds, Calibration, Case, Confusion, Prices, Score, Scorecard, true_cost }
+import ./scorecard {
+  Bounds, Calibration, Case, Confusion, CostFloor, Prices, Score, Scorecard, true_cost,
+}
 import ./edges
 
 // A claim about every list covers those that code could hold, which have up to this many items.
 const most_cases = 1 << 48
 
-// The two ways to ask for a scorecard's edges.
-pub type Layout = even(Int) | chosen(List<F64>)
+// The three ways to ask for a scorecard's edges.
+pub type Layout = even(Int) | chosen(List<F64>) | crowded(Int, Int)
 
 pub spec fn Layout.is_valid(self) -> Bool {
   match self {
     :even(steps) => steps >= 1
     :chosen(chosen) => edges.are_valid(chosen)
+    :crowded(digits, places) => 1 <= digits <= 4 and 1 <= places <= 15
   }
 }
 
@@ -25,6 +28,7 @@ pub spec fn Layout.has_edge(self, threshold: F64) -> Bool {
   threshold == F64.infinity() or match self {
     :even(steps) => any i in 0..=steps { threshold == F64(i) / F64(steps) }
     :chosen(chosen) => threshold == 0.0 or threshold == 1.0 or chosen.has(threshold)
+    :crowded(digits, places) => @is_valid() and edges.is_crowded(threshold, digits, places)
   }
 }
 
@@ -40,6 +44,7 @@ fn empty_card(layout: Layout) -> Scorecard {
   match layout {
     :even(steps) => Scorecard(steps)
     :chosen(chosen) => Scorecard.with_edges(chosen)
+    :crowded(digits, places) => Scorecard.with_crowded_edges(digits, places)
   }
 }
 
@@ -193,4 +198,71 @@ pub fn merged_cheapest(layout: Layout, ours: [Case], theirs: [Case], prices: Pri
 proof fn equal_thresholds_cost_the_same(cases: [Case], a: F64, b: F64, prices: Prices) {
   require a == b
   claim true_cost(cases, a, prices) == true_cost(cases, b, prices)
+}
+
+pub fn merged_cost_floor(
+  layout: Layout,
+  ours: [Case],
+  theirs: [Case],
+  prices: Prices,
+) -> CostFloor {
+  proved require layout.is_valid(), ours.size + theirs.size <= most_cases
+  claim succeeds and every threshold: F64 {
+    if not threshold.is_nan() { result.cost <= true_cost(ours + theirs, threshold, prices) }
+  }
+
+  merged(layout, ours, theirs).cost_floor(prices)
+}
+
+// Whether a scorecard, once it's saved and read back, equals one that started with its edges and
+// was given these cases.
+fn is_as_started(card: Scorecard, cases: [Case]) -> Bool {
+  proved require card.summarizes(cases)
+  claim succeeds and result
+
+  tables = card.confusions()
+  chosen = List.filled_by(tables.size - 1, i => tables[i].threshold)
+  prove edges.are_valid(chosen)
+  prove chosen[0] == 0.0 and chosen[chosen.size - 1] == 1.0
+  prove every threshold: F64 {
+    card.thresholds().has(threshold) == (threshold == F64.infinity() or chosen.has(threshold))
+  }
+
+  prove Layout.chosen(chosen).is_used_by(card)
+  started = card_of(:chosen(chosen), cases)
+  proof scorecard.alike_cards_are_equal(card, started, cases)
+  saved_and_read(card) == started
+}
+
+pub fn coarsened_is_as_started(layout: Layout, cases: [Case], chosen: [F64]) -> Bool {
+  proved require layout.is_valid(),
+    edges.are_valid(chosen),
+    every edge in chosen { layout.has_edge(edge) }
+  claim succeeds and result
+
+  is_as_started(card_of(layout, cases).coarsened_to(chosen), cases)
+}
+
+pub fn grouped_is_as_started(layout: Layout, cases: [Case], groups: Int) -> Bool {
+  proved require layout.is_valid(), groups >= 1
+  claim succeeds and result
+
+  is_as_started(card_of(layout, cases).in_groups(groups), cases)
+}
+
+pub fn combined_is_as_started(
+  our_layout: Layout,
+  ours: [Case],
+  their_layout: Layout,
+  theirs: [Case],
+) -> Bool {
+  proved require our_layout.is_valid(),
+    their_layout.is_valid(),
+    ours.size + theirs.size <= most_cases
+  claim succeeds and result
+
+  is_as_started(
+    card_of(our_layout, ours).combined_with(card_of(their_layout, theirs)),
+    ours + theirs,
+  )
 }

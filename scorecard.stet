@@ -110,9 +110,21 @@ pub fn Scorecard.with_crowded_edges(digits: Int, places: Int) -> Scorecard fails
   }
 
   claim if succeeds { result.summarizes([]) and result.total() == 0 }
-  claim if succeeds { edges.are_crowded(result.edges.starts, digits, places) }
+  claim if succeeds {
+    every number: F64 {
+      result.thresholds().has(number)
+        == (number == F64.infinity() or edges.is_crowded(number, digits, places))
+    }
+  }
 
-  empty(Edges.crowded(digits, places))
+  crowded = Edges.crowded(digits, places)
+  prove every number: F64 {
+    crowded.includes(number) == edges.is_crowded(number, digits, places)
+  } by {
+    edges.just_crowded_are_included(crowded, digits, places, number)
+  }
+
+  empty(crowded)
 }
 
 fn empty(take edges: Edges) -> Scorecard {

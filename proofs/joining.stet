@@ -81,3 +81,30 @@ proof fn equal_edges_span_the_same(
     }
   }
 }
+
+// A scorecard is settled by its edges and its cases, however it came by them.
+pub proof fn alike_cards_are_equal(a: Scorecard, b: Scorecard, cases: [Case]) {
+  require a.summarizes(cases), b.summarizes(cases)
+  require every threshold: F64 {
+    a.thresholds().has(threshold) == b.thresholds().has(threshold)
+  }
+
+  claim a == b
+
+  prove a.edges.is_part_of(b.edges) and b.edges.is_part_of(a.edges)
+
+  edges.same_edges_are_equal(a.edges, b.edges)
+  prove every i, bin in b.bins { bin == a.bins[i] } by {
+    equal_edges_hold_the_same(
+      bin,
+      cases,
+      b.edges.at(i),
+      b.edges.at(i + 1),
+      a.edges.at(i),
+      a.edges.at(i + 1),
+    )
+  }
+
+  totals_are_exact(a, cases)
+  totals_are_exact(b, cases)
+}
