@@ -62,11 +62,7 @@ fn Scorecard.group_ends(self, groups: Int) -> List<Bool> {
   var marks: List<Bool> = [false], below = 0
   for i in 0..@bins.size - 1 {
     invariant marks.size == i + 1 and below == @count_in_first(i)
-    invariant every j in 1..i + 1 {
-      marks[j] == reaches_a_share(@count_in_first(j - 1), @count_in_first(j), @total(), groups)
-    }
 
-    proof some_bins_fit(self, 0, i + 1)
     before = below
     below += @bins[i].positives + @bins[i].negatives
     marks.push(completes_a_group(before, below, @total(), groups))
@@ -148,12 +144,10 @@ fn Scorecard.sum_of_bins(self, start: Int, end: Int) -> Bin {
 
   var sum = @bins[start]
   for i in start + 1..end {
-    invariant sum.positives == @bins[start..i].sum(bin => bin.positives)
-    invariant sum.negatives == @bins[start..i].sum(bin => bin.negatives)
+    // The sum so far is the one bin that would run from the first edge up to this one.
     invariant @spans(sum, @edges.at(start), @edges.at(i))
 
     spec before = sum
-    proof some_bins_fit(self, start, i + 1)
     sum = sum.plus(@bins[i])
     proof spans_one_more(self, before, sum, @edges.at(start), i)
   }

@@ -136,6 +136,7 @@ fn lowest_split(rows: [Confusion], prices: Prices, recommended: i128) -> CostFlo
 
   var floor = CostFloor { cost: recommended, bin: none }
   for i in reverse 0..rows.size - 1 {
+    // It goes down the bins, so the highest of those that tie is the one that's kept.
     invariant floor.is_lowest_from(i, rows, prices, recommended)
 
     bin = BinEdges { low: rows[i].threshold, high: rows[i + 1].threshold }

@@ -107,9 +107,6 @@ pub fn Edges.crowded(digits: Int, places: Int) -> Edges fails CrowdingError {
 
   var starts = List<Probability>()
   for place in 1..places + 1 {
-    invariant every edge in starts { is_crowded(edge, digits, places) }
-    invariant every earlier in 1..place { has_decimals(starts, earlier, 10.power(digits)) }
-
     one = 10.pow(place)
     for units in 0..min(10.pow(digits), one / 2 + 1) {
       invariant every edge in starts { is_crowded(edge, digits, places) }
@@ -121,8 +118,8 @@ pub fn Edges.crowded(digits: Int, places: Int) -> Edges fails CrowdingError {
     }
   }
 
+  // The tenths include 0 and 1.
   prove has_decimals(starts, 1, 10.power(digits)) and decimal(0, 1) == 0.0 and decimal(10, 1) == 1.0
-  prove starts.has(0.0) and starts.has(1.0)
 
   spec found = starts
 
@@ -218,7 +215,6 @@ pub fn Edges.shared_with(self, other: Edges) -> Edges {
 pub fn Edges.has(self, number: F64) -> Bool {
   claim result == @includes(number)
 
-  proof edges_increase(self)
   Probability.of(number) is some(probability) and @starts[@bin_of(probability)] == probability
 }
 
@@ -241,7 +237,6 @@ pub fn Edges.next_index_of(self, edge: F64, start: Int) -> Int {
   proof edges_increase(self)
   var index = start + 1
   while @at(index) < edge {
-    invariant start < index <= @starts.size and @at(index - 1) < edge
     decreases @starts.size - index
 
     index += 1

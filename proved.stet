@@ -223,7 +223,6 @@ fn is_as_started(card: Scorecard, cases: [Case]) -> Bool {
   tables = card.confusions()
   chosen = List.filled_by(tables.size - 1, i => tables[i].threshold)
   prove edges.are_valid(chosen)
-  prove chosen[0] == 0.0 and chosen[chosen.size - 1] == 1.0
   prove every threshold: F64 {
     card.thresholds().has(threshold) == (threshold == F64.infinity() or chosen.has(threshold))
   }

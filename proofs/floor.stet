@@ -65,9 +65,6 @@ proof fn equal_bins_are_alike(cases: [Case], prices: Prices, a: BinEdges, b: Bin
   require a == b
   claim a.can_be_split() == b.can_be_split()
   claim a.luckiest_cost(cases, prices) == b.luckiest_cost(cases, prices)
-
-  prove count_from(cases, false, a.high) == count_from(cases, false, b.high)
-  prove count_below(cases, true, a.low) == count_below(cases, true, b.low)
 }
 
 proof fn tables_stand_for_bins(
@@ -93,9 +90,6 @@ proof fn tables_stand_for_bins(
 proof fn luckiest_is_least(cases: [Case], prices: Prices, bin: BinEdges, threshold: F64) {
   require bin.low <= threshold <= bin.high
   claim bin.luckiest_cost(cases, prices) <= true_cost(cases, threshold, prices)
-
-  prove count_from(cases, false, bin.high) <= count_from(cases, false, threshold)
-  prove count_below(cases, true, bin.low) <= count_below(cases, true, threshold)
 }
 
 // Two thresholds cost the same if they flag the same probabilities.
@@ -104,7 +98,6 @@ proof fn flagging_alike_costs_alike(cases: [Case], prices: Prices, a: F64, b: F6
   claim true_cost(cases, a, prices) == true_cost(cases, b, prices)
 
   prove count_from(cases, false, a) == count_from(cases, false, b)
-  prove count_below(cases, true, a) == count_below(cases, true, b)
 }
 
 proof fn no_threshold_beats(
@@ -127,9 +120,7 @@ proof fn no_threshold_beats(
     flagging_alike_costs_alike(cases, prices, threshold, card.edges.at(card.edges.bin_count()))
   } else {
     i = card.edges.bin_of(threshold)
-    if threshold == card.edges.at(i) {
-      flagging_alike_costs_alike(cases, prices, threshold, card.edges.at(i))
-    } else {
+    if threshold != card.edges.at(i) {
       prove card.bin_edges(i).can_be_split()
       luckiest_is_least(cases, prices, card.bin_edges(i), threshold)
     }

@@ -18,9 +18,6 @@ proof fn next_share_decides(before: Int, after: Int, total: Int, groups: Int, ne
     == (next < groups and next * total <= after * groups)
 
   prove next >= 1 and (next - 1) * total <= before * groups < next * total
-  prove every k in 1..groups {
-    if before * groups < k * total { next <= k and next * total <= k * total }
-  }
 }
 
 proof fn first_bins_hold_those_below(card: Scorecard, cases: [Case], index: Int) {
@@ -28,19 +25,11 @@ proof fn first_bins_hold_those_below(card: Scorecard, cases: [Case], index: Int)
   claim card.count_in_first(index) == cases.count(case => case.probability < card.edges.at(index))
 
   bins_add_up(card, cases, index)
-  outcomes_add_up(cases, card.edges.at(index))
-}
-
-proof fn outcomes_add_up(cases: [Case], edge: F64) {
-  claim cases.count(case => case.probability < edge)
-    == count_below(cases, true, edge) + count_below(cases, false, edge)
 }
 
 proof fn shares_grow(cases: [Case], low: F64, high: F64, k: Int, groups: Int) {
   require low <= high, groups >= 1
   claim if has_share_below(cases, low, k, groups) { has_share_below(cases, high, k, groups) }
-
-  prove cases.count(case => case.probability < low) <= cases.count(case => case.probability < high)
 }
 
 proof fn one_edge_ends_a_group(card: Scorecard, cases: [Case], groups: Int, index: Int) {

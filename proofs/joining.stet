@@ -8,12 +8,6 @@ spec fn Scorecard.spans(self, bin: Bin, low: F64, high: F64) -> Bool {
   }
 }
 
-proof fn some_bins_fit(card: Scorecard, start: Int, end: Int) {
-  require 0 <= start <= end <= card.bins.size
-  claim card.bins[start..end].sum(bin => bin.positives) <= card.positives
-  claim card.bins[start..end].sum(bin => bin.negatives) <= card.negatives
-}
-
 proof fn neighbors_fit(lower: Bin, upper: Bin, both: Bin, low: F64, middle: F64, high: F64) {
   require lower.fits_between(low, middle),
     upper.fits_between(middle, high),
@@ -38,9 +32,6 @@ proof fn neighbors_hold(
   require low < middle < high, both.is_sum_of(lower, upper)
   require lower.holds(cases, low, middle), upper.holds(cases, middle, high)
   claim both.holds(cases, low, high)
-
-  prove ticks_between(cases, low, high)
-    == ticks_between(cases, low, middle) + ticks_between(cases, middle, high)
 }
 
 proof fn spans_one_more(card: Scorecard, before: Bin, after: Bin, low: F64, index: Int) {
@@ -73,13 +64,6 @@ proof fn equal_edges_span_the_same(
   claim card.spans(bin, other_low, other_high)
 
   equal_edges_fit_the_same(bin, low, high, other_low, other_high)
-  prove every cases: List<Case> {
-    if card.summarizes(cases) { bin.holds(cases, other_low, other_high) }
-  } by {
-    if card.summarizes(cases) {
-      equal_edges_hold_the_same(bin, cases, low, high, other_low, other_high)
-    }
-  }
 }
 
 // A scorecard is settled by its edges and its cases, however it came by them.
