@@ -1,5 +1,5 @@
 # scorecard
-Judges a classifier, such as a spam filter or a defect detector, over more cases than you can store. Each case is a predicted probability and a true outcome, and is counted in a fixed bin. From the bins you get confusion tables, calibration, bounds on the ranking score (ROC AUC) and the cheapest threshold.
+Judges a classifier, such as a spam filter or a defect detector, over more cases than you can store. Each case is a predicted probability and a true outcome, and is counted in a fixed bin. From the bins you get confusion tables, calibration, bounds on the ranking score (ROC AUC) and the cheapest threshold, with a floor on what any other threshold could have cost.
 
 Add it to a program with `stet add DIR local/scorecard`, where DIR is this folder.
 
@@ -7,7 +7,7 @@ Add it to a program with `stet add DIR local/scorecard`, where DIR is this folde
 import local/scorecard { Prices, Scorecard }
 
 fn main() {
-  var card = Scorecard(10)  // The edges are 0, 0.1, 0.2 and so on up to 1.
+  var card = Scorecard.with_crowded_edges(digits: 2, places: 9)
   for probability in [0.95, 0.72, 0.35] { card.add(probability, is_positive: true) }
   for probability in [0.05, 0.31, 0.64] { card.add(probability, is_positive: false) }
 
@@ -16,14 +16,23 @@ fn main() {
   Console.print("flag from {best.threshold}, at a cost of {best.cost(prices)}")
   if best.recall() is some(recall) { Console.print("recall {recall.to_fixed(2)}") }
   if card.ranking_score() is some(score) { Console.print("AUC {score.low} to {score.high}") }
+  Console.print("no threshold costs less than {card.cost_floor(prices).cost}")
 }
 ```
 ```
-flag from 0.7, at a cost of 1
+flag from 0.72, at a cost of 1
 recall 0.67
-AUC 0.777777777777 to 0.888888888889
+AUC 0.888888888888 to 0.888888888889
+no threshold costs less than 1
 ```
 demo/main.stet is a longer program, which merges the scorecards of two servers and prints every report. Build it with `stet build demo/main.stet -o tmp/demo`, and run tmp/demo.
+
+## Which edges to start with
+Start with `Scorecard.with_crowded_edges(digits: 2, places: 9)`. Real predictions crowd near 0 and 1, where even edges can't tell them apart. These 1,362 edges are at every hundredth in the middle, and get closer toward each end, as in 0.99, 0.9993 and 0.999999999. On one overconfident spam filter, 1,000 even steps recommended a threshold that cost 101,335. These edges brought that down to 49,374, where the best threshold cost 49,369.
+
+You can drop edges afterwards, but never add them. So count finely, and coarsen to read, as in `card.in_groups(10).calibration()`.
+
+To see what your edges may be costing you, compare `cheapest` with `cost_floor`. If the floor is much lower, count more finely in the bin that it names. The floor assumes the luckiest order in that bin, so finer edges may save less than the difference, or nothing.
 
 ## Calls
 A case is *flagged* when `probability >= threshold`. Every scorecard has the edges 0, 1 and infinity, so its thresholds run from flagging everything to flagging nothing. A bin runs from one edge up to, but not including, the next, so predictions of exactly 1 have their own.
@@ -32,13 +41,18 @@ A case is *flagged* when `probability >= threshold`. Every scorecard has the edg
 |-|-|
 | `Scorecard(steps)` | Starts with even edges from 0 to 1. `steps` is at least 1. |
 | `Scorecard.with_edges([0.9, 0.99, 0.999])` | Starts with your own edges. It fails unless they're increasing probabilities. |
+| `Scorecard.with_crowded_edges(digits, places)` | Starts with every decimal from 0 to 0.5 that has at most those significant digits and decimal places, and 1 minus each. It fails unless `digits` is 1 to 4 and `places` is 1 to 15. |
 | `add(probability, is_positive)` | Counts a case. It fails for a NaN, or a number outside 0 to 1. |
 | `merge(other)` | Adds another scorecard's cases. It fails unless their edges are the same. |
+| `a.combined_with(b)` | Returns a new scorecard with the cases of both, and just the edges that both have. It fails only if there would be too many cases. |
+| `coarsened_to([0.5, 0.999])` | Returns a new scorecard with just those edges, 0, 1 and infinity. It fails as `with_edges` does, or with `NotAnEdge` for a number that isn't one of this scorecard's edges. |
+| `in_groups(n)` | Returns a new scorecard with about equal groups. For each k from 1 to n - 1, it keeps the lowest edge that has at least k / n of the cases below it, so there may be fewer than n. It fails if n is less than 1. |
 | `a == b` | Says whether two scorecards have the same edges, and the same counts and sum of predictions in each bin. |
-| `total()`, `positives`, `negatives` | Say how many cases there are. `add` and `merge` fail rather than pass 2^63 - 1. |
+| `total()`, `positives`, `negatives` | Say how many cases there are. `add`, `merge` and `combined_with` fail rather than pass 2^63 - 1. |
 | `confusions()` | Returns a table for each edge, with its `threshold`, its four counts, `precision()`, `recall()` and `cost(prices)`. |
 | `confusion_at(threshold)` | Returns one of those tables, or none if the threshold isn't an edge. |
 | `cheapest(prices)` | Returns the table with the lowest cost. Prices are whole numbers from 0 up, in any unit. |
+| `cost_floor(prices)` | Returns the least `cost` that any threshold could have had, if the cases in each bin fell in the luckiest order. If that's less than `cheapest` costs, `bin` has the `low` and `high` edges of the bin where it's reached, or of the highest if bins tie. Otherwise `bin` is none, and the recommendation can't be beaten. |
 | `calibration()` | Returns a row for each bin, with its `count`, the mean `predicted` rate and the `observed` one. |
 | `ranking_score()` | Returns `low` and `high` bounds on how often a positive case outscores a negative one. They're Decimals with 12 places, rounded outward, and more edges bring them closer. `score.low * 100` is an exact percentage. |
 | `pairs()` | Returns the exact counts behind those bounds. |
@@ -50,27 +64,31 @@ Take care with these:
 - Predictions and edges are compared as F64s, and an F32's 0.7 is just under the edge 0.7. If your filter compares F32s, pass its F32 thresholds to `with_edges`.
 - Each `confusion_at` takes as long as `confusions()`, so call that once if you want many tables.
 
-Memory depends only on the number of edges. With a thousand, `add` takes about 12 ns if they're even and 30 ns if they aren't, and a report takes under 0.1 ms.
+Memory depends only on the number of edges. With a thousand, `add` takes about 12 ns if they're even and 30 ns if they aren't, and a report or a coarsening takes under 0.1 ms. With the finest crowded edges, of which there are 208,002, `add` takes about 100 ns, and the cost floor or a coarsening a few ms. `in_groups` goes through the edges and not the groups, so n can be as large as you like.
 
 ## What's proved
-The proofs compare a scorecard with the list of all the cases that were added or merged into it. They cover up to 2^48 cases, and tests try a few scorecards that are larger. proved.stet follows the cases the whole way: two scorecards with even or chosen edges are filled, saved, read back and merged, none of which fails, and then give the tables, the calibration, the ranking score and the cheapest threshold for all of their cases.
+The proofs compare a scorecard with the list of all the cases that were added or merged into it. They cover up to 2^48 cases, and tests try a few scorecards that are larger. proved.stet follows the cases the whole way: two scorecards with even, chosen or crowded edges are filled, saved, read back and merged, none of which fails, and then give the tables, the calibration, the ranking score, the cheapest threshold and the cost floor for all of their cases.
 - `Scorecard(steps)` has just the edges i / steps, for i from 0 to `steps`, and infinity. `with_edges` has just yours, 0, 1 and infinity, and fails only for the reasons above, naming the first edge that's wrong.
+- `with_crowded_edges` has just the edges above, each as a whole number divided by a power of ten, and infinity. It fails just when the digits or the places are out of range, and says which.
 - Each case is counted once, in its bin, and a merged scorecard equals one that had seen the cases of both. `add` and `merge` fail only for the reasons above, give the right one, and then change nothing.
+- A coarsened, grouped or combined scorecard equals one that started with its edges and was given the same cases, and reads back from JSON as it was. Each call keeps just the edges that the table above says, and fails just for the reasons there. `coarsened_to` names the first number that's wrong, and why.
 - All four counts are exact, at every edge.
 - The true ranking score is within the bounds, whether a tie counts as a loss, a win or half of one. Each is a share of the counts from `pairs()`, rounded outward by less than one in the twelfth decimal place. Apart from that rounding, they differ by no more than the share of pairs whose cases are in one bin.
 - Multiplying a bound by any whole number from minus a million to a million, or adding up a million bounds, never overflows and gives the exact result. That holds for every scorecard, of any size.
 - No edge costs less than the recommended one, and nor does flagging everything or nothing. If edges tie, the highest is recommended.
+- No threshold costs less than the floor, whether or not it's an edge, and the floor is never above the recommendation's cost. It names a bin just when it's below that cost. The floor is then exactly what the luckiest order in that bin would cost, and the bin can hold more than one number. No other such bin could cost less, and no higher one as little. (A NaN isn't taken as a threshold. It flags nothing, as infinity does.)
 - Precision, recall, both calibration rates and the ranking score are undefined exactly when their denominators are empty. Precision, recall and the observed rate are otherwise the right counts divided as floats.
 - A bin's predicted rate is worked out from just its own cases, each kept to 15 digits or 18 decimal places, whichever is coarser. It's never outside the bin: if that rounding would take it there, it's the nearest probability in the bin.
 - A scorecard reads back from JSON as it was written, so the checks below never refuse one that was really counted.
 - No count or cost overflows.
 
 ## What's only tested
-The tests also compare every report with one that's worked out from a kept list of cases, and take a scorecard with a million edges through saving, merging and every report. Those in tests/ are run again from a program that has added the package.
+The tests also compare every report with one that's worked out from a kept list of cases, and take a scorecard with a million edges through saving, merging, coarsening and every report. Another counts 400,000 overconfident predictions with the finest crowded edges, and compares the floor with their best threshold. Those in tests/ are run again from a program that has added the package.
 - `pairs()` counts a pair as won just when an edge puts its positive case above its negative one. The proofs say that its counts bound the true ones.
 - The saved format stays the same from one version to the next.
 - The words of each error's message.
-- Dividing i by `steps` gives the float that you'd type, such as 0.3.
+- Dividing i by `steps`, or a whole number by a power of ten, gives the float that you'd type, such as 0.3 or 0.9993.
+- `in_groups` finishes at once for the largest n.
 - The predicted rate is the true mean to about 15 digits or 18 decimal places, whichever is coarser, and doesn't drift as cases pile up.
 
 ## What's checked at run time

@@ -4,7 +4,7 @@ import sim
 import tasks
 import ./samples { card_with }
 
-test "the example gives what README.md shows" {
+test "the example's cases give wider bounds in ten even steps" {
   card = card_with(10, positives: [0.95, 0.72, 0.35], negatives: [0.05, 0.31, 0.64])
   prices = Prices { false_positive: 5, false_negative: 1 }
   best = card.cheapest(prices)
@@ -12,6 +12,18 @@ test "the example gives what README.md shows" {
   expect card.ranking_score() == Bounds { low: 0.777_777_777_777, high: 0.888_888_888_889 }
   expect card.ranking_score().map(score => "{score.low} to {score.high}")
     == "0.777777777777 to 0.888888888889"
+}
+
+test "the example with crowded edges gives what README.md shows" {
+  var card = Scorecard.with_crowded_edges(digits: 2, places: 9)
+  for probability in [0.95, 0.72, 0.35] { card.add(probability, is_positive: true) }
+  for probability in [0.05, 0.31, 0.64] { card.add(probability, is_positive: false) }
+  prices = Prices { false_positive: 5, false_negative: 1 }
+  best = card.cheapest(prices)
+  expect (best.threshold, best.cost(prices), best.recall()) == (0.72, 1, some(2.0 / 3.0))
+  expect card.ranking_score().map(score => "{score.low} to {score.high}")
+    == "0.888888888888 to 0.888888888889"
+  expect card.cost_floor(prices).cost == 1
 }
 
 test "fewer than 1 step panics" {
