@@ -28,4 +28,4 @@
 - If the digits and the places of crowded edges are both wrong, the error names the digits.
 - A list to coarsen to can't name infinity, just as `with_edges` can't. If its first wrong number breaks one of `with_edges`'s rules and also isn't an edge, the error is the one that `with_edges` would give.
 - Groups can leave an empty bin below 1, since the edge just above the highest case may be kept.
-- A bin can hold only one number if no F64 lies between its edges. The cost floor splits any other bin, even if the sum of its predictions shows that they were all the same.
+- A bin can hold only one number if no probability, as an F64, lies between its edges. The cost floor splits any other bin, even if the sum of its predictions shows that they were all the same.
