@@ -27,6 +27,10 @@ proof fn first_bins_hold_those_below(card: Scorecard, cases: [Case], index: Int)
   bins_add_up(card, cases, index)
 }
 
+proof fn outcomes_add_up(cases: [Case]) {
+  claim count_all(cases, true) + count_all(cases, false) == cases.size
+}
+
 proof fn shares_grow(cases: [Case], low: F64, high: F64, k: Int, groups: Int) {
   require low <= high, groups >= 1
   claim if has_share_below(cases, low, k, groups) { has_share_below(cases, high, k, groups) }
@@ -44,7 +48,13 @@ proof fn one_edge_ends_a_group(card: Scorecard, cases: [Case], groups: Int, inde
   first_bins_hold_those_below(card, cases, index - 1)
   first_bins_hold_those_below(card, cases, index)
   edges.edges_increase(card.edges)
-  prove card.total() == cases.size
+
+  // Every case is in some bin.
+  prove card.total() == cases.size by {
+    totals_are_exact(card, cases)
+    outcomes_add_up(cases)
+  }
+
   prove every k in 1..groups {
     every lower in 0..index {
       if has_share_below(cases, card.edges.at(lower), k, groups) {
@@ -63,7 +73,13 @@ proof fn marks_end_groups(card: Scorecard, cases: [Case], groups: Int, marks: [B
       == reaches_a_share(card.count_in_first(i - 1), card.count_in_first(i), card.total(), groups)
   }
 
-  claim every i in 1..marks.size { marks[i] == card.ends_a_group(i, cases, groups) } by {
+  claim every i in 1..marks.size { marks[i] == card.ends_a_group(i, cases, groups) }
+
+  // Without this step, the search takes far longer.
+  prove every i in 1..card.bins.size {
+    card.ends_a_group(i, cases, groups)
+      == reaches_a_share(card.count_in_first(i - 1), card.count_in_first(i), card.total(), groups)
+  } by {
     one_edge_ends_a_group(card, cases, groups, i)
   }
 }
