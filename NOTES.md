@@ -1,7 +1,10 @@
 # Notes
 
+## Open question
+Is it right that taking out has a third refusal? The ticket names two: other edges, and too few cases. But a scorecard that was never merged in can pass both and leave predictions that no cases could have had. Taking a positive at 0.91 out of one at 0.95 would leave 0.04 in a bin with no cases. That would break rules 7 and 8, so it's refused with an error of its own. It never happens when the cases are really there.
+
 ## Rules that must always hold
-1. Every case that I add is counted once, in the bin that its probability belongs to. A call that's refused changes nothing.
+1. Every case that I add is counted once, in the bin that its probability belongs to, until I take it out. A call that's refused changes nothing.
 2. Merging scorecards gives me what one scorecard would have, had it seen all of their cases.
 3. The confusion table at each edge is what I'd get by keeping every case and counting.
 4. The true ranking score is never outside the bounds that I'm given, however close it is to 0 or 1.
@@ -12,6 +15,7 @@
 9. Multiplying a ranking bound by a whole number up to a million, or adding up a million bounds, never stops my program, and the result is exact.
 10. A coarsened or combined scorecard equals the one that I'd have had by starting with its edges and adding the same cases, and saves and reads back like any other. Those that I gave are unchanged.
 11. No threshold at all would have cost me less than the cost floor, and the floor is never above the recommendation's cost.
+12. Merging a scorecard in and later taking it out always works, and leaves just what I'd have had if I'd never merged it, however many nights I do this. The one that I take out is unchanged.
 
 ## Other rules
 - A prediction that equals the threshold is flagged, at 0 and at 1 too.
@@ -29,3 +33,5 @@
 - A list to coarsen to can't name infinity, just as `with_edges` can't. If its first wrong number breaks one of `with_edges`'s rules and also isn't an edge, the error is the one that `with_edges` would give.
 - Groups can leave an empty bin below 1, since the edge just above the highest case may be kept.
 - A bin can hold only one number if no probability, as an F64, lies between its edges. The cost floor splits any other bin, even if the sum of its predictions shows that they were all the same.
+- If several reasons to refuse taking out apply, in any bins, the error is about the edges, or else about too few cases. It's about the predictions only if neither applies.
+- A scorecard doesn't remember what was merged into it. One that was never merged, or was already taken out, can be taken out if the counts and predictions that it leaves are plausible. The reports may then be wrong, and taking out one that really was merged may be refused.
