@@ -15,6 +15,7 @@ part coarsening
 part confusion
 part costs
 part ranking
+part taking_out
 part proofs/counting
 part proofs/fitting
 part proofs/floor

@@ -1,0 +1,57 @@
+// The reverse of merging. Counts and predictions are both whole numbers, so nothing is left behind.
+part of scorecard
+
+pub type TakeOutError = different_edges | too_few_cases | different_predictions
+
+pub TakeOutError is Shown {
+  fn text(self) -> Text {
+    match self {
+      :different_edges => "a scorecard can only be taken out of one that has the same edges"
+      :too_few_cases => "a bin has fewer positives or negatives than would be taken out of it"
+      :different_predictions => "a bin doesn't hold the predictions that would be taken out of it"
+    }
+  }
+}
+
+// Removes all of another scorecard's cases from this one. A call that fails changes nothing.
+pub fn Scorecard.take_out(edit self, other: Scorecard) fails TakeOutError {
+  if @edges != other.edges { fail :different_edges }
+
+  // There may be enough cases, but not these ones. What's left has to be a scorecard that some
+  // cases could have given, or it wouldn't read back once it was saved.
+  var all_fit = true
+  for i, bin in @bins {
+    if not bin.has_as_many_as(other.bins[i]) { fail :too_few_cases }
+    if not bin.fits_without(other.bins[i], @edges.at(i), @edges.at(i + 1)) { all_fit = false }
+  }
+
+  if not all_fit { fail :different_predictions }
+
+  for i, edit bin in @bins { bin = bin.minus(other.bins[i]) }
+  @positives -= other.positives
+  @negatives -= other.negatives
+}
+
+fn Bin.has_as_many_as(self, other: Bin) -> Bool {
+  @positives >= other.positives and @negatives >= other.negatives
+}
+
+// Whether the predictions that would be left could all be from `low` up to `high`.
+fn Bin.fits_without(self, other: Bin, low: F64, high: F64) -> Bool {
+  proved require @positives + @negatives <= Int.max_value()
+  proved require @has_as_many_as(other), 0.0 <= low <= 1.0, low < high
+
+  count = i128(@positives - other.positives + (@negatives - other.negatives))
+  left = @predicted_ticks - other.predicted_ticks
+  count * ticks(low) <= left <= count * ticks(highest_below(high))
+}
+
+fn Bin.minus(self, other: Bin) -> Bin {
+  require @has_as_many_as(other)
+
+  Bin {
+    positives: @positives - other.positives,
+    negatives: @negatives - other.negatives,
+    predicted_ticks: @predicted_ticks - other.predicted_ticks,
+  }
+}
