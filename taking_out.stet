@@ -22,7 +22,10 @@ pub fn Scorecard.take_out(edit self, other: Scorecard) fails TakeOutError {
   var all_fit = true
   for i, bin in @bins {
     if not bin.has_as_many_as(other.bins[i]) { fail :too_few_cases }
-    if not bin.fits_without(other.bins[i], @edges.at(i), @edges.at(i + 1)) { all_fit = false }
+
+    // The last bin holds only 1, so any of its cases is as good as another.
+    high = @edges.starts.get(i + 1) else continue
+    if not bin.fits_without(other.bins[i], @edges.starts[i], high) { all_fit = false }
   }
 
   if not all_fit { fail :different_predictions }
@@ -36,14 +39,20 @@ fn Bin.has_as_many_as(self, other: Bin) -> Bool {
   @positives >= other.positives and @negatives >= other.negatives
 }
 
+// Neighboring probabilities are never more than this many ticks apart.
+const widest_gap = 512
+
 // Whether the predictions that would be left could all be from `low` up to `high`.
-fn Bin.fits_without(self, other: Bin, low: F64, high: F64) -> Bool {
+fn Bin.fits_without(self, other: Bin, low: Probability, high: Probability) -> Bool {
   proved require @positives + @negatives <= Int.max_value()
-  proved require @has_as_many_as(other), 0.0 <= low <= 1.0, low < high
+  proved require @has_as_many_as(other), low < high
 
   count = i128(@positives - other.positives + (@negatives - other.negatives))
   left = @predicted_ticks - other.predicted_ticks
-  count * ticks(low) <= left <= count * ticks(highest_below(high))
+  if left < count * ticks(low) { return false }
+
+  // Finding a bin's highest probability is slow, and only matters if the mean is about as high.
+  left <= count * (ticks(high) - widest_gap) or left <= count * ticks(highest_below(high))
 }
 
 fn Bin.minus(self, other: Bin) -> Bin {

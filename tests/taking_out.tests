@@ -1,6 +1,6 @@
 import json
-import scorecard { Calibration, Confusion, Prices, Scorecard, TakeOutError }
-import ./samples { card_with }
+import scorecard { Calibration, Case, Confusion, Prices, Scorecard, TakeOutError }
+import ./samples { card_with, started_with }
 
 fn monday() -> Scorecard {
   card_with(10, positives: [0.95, 0.35], negatives: [0.05, 0.64])
@@ -146,6 +146,36 @@ test "a bin may be left with its lowest or its highest prediction, and no furthe
   expect card.take_out(card_with(2, [beyond], [])) fails :different_predictions
   card.take_out(card_with(2, [middle], []))
   expect card == card_with(2, [end], [])
+}
+
+test "one tick past either end of a bin is refused, however close the floats are there" {
+  (end, outward) = each(
+    (0.00009999999999999999, 1),
+    (0.0001, -1),
+    (0.49999999999999994, 1),
+    (0.5, -1),
+    (0.9999999999999999, 1),
+  )
+
+  // These are exact in ticks, of which 1 has 2^62.
+  (middle, ticks) = if end < 0.0001 {
+    (0.00006103515625, 1 << 48)
+  } else if end < 0.5 {
+    (0.25, 1 << 60)
+  } else {
+    (0.75, 3 << 60)
+  }
+
+  edges = [0.0001, 0.5]
+  ends = List.filled(each(1, 3), Case { probability: end, is_positive: true })
+  extra = started_with(edges, [Case { probability: middle, is_positive: true }])
+  nudged = json.encode(extra).replace("\"{ticks}\"", "\"{ticks - outward}\"")
+
+  var card = started_with(edges, ends)
+  card.merge(extra)
+  expect card.take_out(json.decode<Scorecard>(nudged)) fails :different_predictions
+  card.take_out(extra)
+  expect card == started_with(edges, ends)
 }
 
 test "too few cases in any bin are reported before different predictions" {
