@@ -1,6 +1,6 @@
-// Takes a scorecard with a million edges through saving, merging, coarsening and every report. Each
-// bin has a case at both of its ends, where rounding matters most. A call that took quadratic time
-// would never finish.
+// Takes a scorecard with a million edges through saving, merging, coarsening, every report and
+// taking out. Each bin has a case at both of its ends, where rounding matters most. A call that
+// took quadratic time would never finish.
 import json
 import scorecard { Prices, Scorecard }
 
@@ -44,4 +44,9 @@ fn main() {
   check(card.in_groups(Int.max_value()) == card, "the most groups keep every bin that has a case")
   check(negatives.combined_with(positives) == card, "combining equal edges is merging")
   check(card.in_groups(10) == card.combined_with(Scorecard(10)), "ten groups are the tenths")
+
+  card.take_out(negatives)
+  check(card == positives, "taking out the negatives leaves the positives")
+  card.take_out(positives)
+  check(card == Scorecard(steps), "taking out the rest leaves nothing")
 }

@@ -79,3 +79,37 @@ test "coarsening and combining keep every case, in any order" (
     expect card == started_with(thresholds(card), kept)
   }
 }
+
+type Night =
+  | add(Prediction, Bool)
+  | merge(List<(Prediction, Bool)>)
+  | take_out(u8)
+  | group(u8)
+  | save_and_read
+
+test "a day can be taken out whatever has happened since, as if it had never been merged" (
+  sample: Sample,
+  nights: List<Night>,
+) {
+  var card = sample.card(), added = sample.cases(), days = List<List<Case>>()
+  for night in nights {
+    match night {
+      :add(prediction, is_positive) => {
+        card.add(prediction.value(), is_positive)
+        added.push(Case { probability: prediction.value(), is_positive })
+      }
+      :merge(draws) => {
+        day = Sample { ..sample, draws }.cases()
+        card.merge(started_with(thresholds(card), day))
+        days.push(day)
+      }
+      :take_out(position) => if not days.is_empty() {
+        card.take_out(started_with(thresholds(card), days.remove(Int(position) % days.size)))
+      }
+      :group(extra) => card = card.in_groups(Int(extra) + 1)
+      :save_and_read => card = json.decode<Scorecard>(json.encode(card))
+    }
+
+    expect card == started_with(thresholds(card), added + days.flat_map(day => day))
+  }
+}

@@ -1,6 +1,6 @@
 import json
 import scorecard { Calibration, Case, Confusion, Prices, Scorecard, TakeOutError }
-import ./samples { card_with, started_with }
+import ./samples { Prediction, Sample, card_with, started_with }
 
 fn monday() -> Scorecard {
   card_with(10, positives: [0.95, 0.35], negatives: [0.05, 0.64])
@@ -107,6 +107,25 @@ test "two saved totals give what happened between them" {
   expect between == merged([tuesday(), wednesday()])
 }
 
+fn day_number(day: Int) -> Scorecard {
+  var card = Scorecard.with_crowded_edges(digits: 2, places: 9)
+  card.add(F64(day) / 1001.0, true)
+  card.add(1.0 / F64(day * day * day * day), false)
+  card
+}
+
+test "a 30-day window is still exact after 1,000 nights" {
+  var running = Scorecard.with_crowded_edges(digits: 2, places: 9), rebuilt = copy running
+  for day in 1..=1000 {
+    running.merge(day_number(day))
+    if day > 30 { running.take_out(day_number(day - 30)) }
+  }
+
+  for day in 971..=1000 { rebuilt.merge(day_number(day)) }
+  expect (running.positives, running.negatives) == (30, 30)
+  expect running == rebuilt
+}
+
 test "taking a case out of a full scorecard makes room for just one" {
   var card = card_with(10, [0.5], [])
   for _ in 0..62 {
@@ -188,6 +207,41 @@ test "cases that were never there are taken out if what's left is plausible" {
   var card = card_with(2, [0.625, 0.875], [])
   card.take_out(card_with(2, [0.75], []))
   expect card == card_with(2, [0.75], [])
+}
+
+fn count_in(cases: [Case], bin: Calibration, is_positive: Bool) -> Int {
+  cases.count(case => case.is_positive == is_positive and bin.low <= case.probability < bin.high)
+}
+
+// Unrelated cases would seldom be few enough, so these are the sample's own with some moved.
+test "taking out other cases changes nothing, or leaves a scorecard that reads back" (
+  sample: Sample,
+  moves: List<Prediction?>,
+) {
+  ours = sample.cases()
+  theirs = List.filled_by(min(ours.size, moves.size), i => Case {
+    ..ours[i],
+    probability: moves[i].map(move => move.value()) else ours[i].probability,
+  })
+
+  var card = sample.card()
+  has_enough = card.calibration().all(
+    bin => [true, false].all(
+      is_positive => count_in(theirs, bin, is_positive) <= count_in(ours, bin, is_positive)
+    )
+  )
+
+  other = sample.card_of(theirs)
+  card.take_out(other) catch error {
+    expect error == if has_enough { :different_predictions } else { :too_few_cases }
+    expect card == sample.card()
+    return
+  }
+
+  expect has_enough
+  expect json.decode<Scorecard>(json.encode(card)) == card
+  card.merge(other)
+  expect card == sample.card()
 }
 
 test "each refusal is about taking out" {
