@@ -22,6 +22,7 @@ part proofs/floor
 part proofs/groups
 part proofs/joining
 part proofs/pairs
+part proofs/subtracting
 
 pub type Edges = edges.Edges
 
