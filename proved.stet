@@ -265,3 +265,80 @@ pub fn combined_is_as_started(
     ours + theirs,
   )
 }
+
+// What else may be done to a running scorecard while a day's cases are in it.
+pub type Change = add(F64, Bool) | merge(Scorecard) | take_out(Scorecard)
+
+fn is_accepted(edit card: Scorecard, change: Change) -> Bool {
+  {
+    match change {
+      :add(probability, is_positive) => card.add(probability, is_positive)
+      :merge(other) => card.merge(other)
+      :take_out(other) => card.take_out(other)
+    }
+  } catch _ {
+    return false
+  }
+
+  true
+}
+
+// Two copies of any scorecard, of any size, go through the same changes, but only one has had a day
+// merged in. So long as both accept them, the day can be taken out again, and then they're equal.
+pub fn is_as_if_never_merged(start: Scorecard, day: Scorecard, changes: [Change]) -> Bool {
+  claim succeeds and result
+
+  var running = copy start, without = copy start
+  running.merge(day) catch _ { return true }
+  for change in changes {
+    invariant running.is_sum_of(without, day)
+
+    if not is_accepted(edit running, change) { return true }
+    if not is_accepted(edit without, change) { return true }
+  }
+
+  proof scorecard.a_part_can_be_taken_out(running, without, day)
+  running.take_out(day)
+  running == without
+}
+
+spec fn cases_of(days: [List<Case>]) -> [Case] { days.flat_map(day => day) }
+
+// README.md's nightly step, for any number of nights and a window of any length. Every scorecard is
+// saved and read back in between. There's no limit on the cases that pass through, only on those
+// that are held at one time.
+pub fn window(layout: Layout, days: [List<Case>], length: Int) -> Scorecard {
+  proved require layout.is_valid(), length >= 0
+  proved require every night in 0..days.size {
+    cases_of(days[max(0, night - length)..night + 1]).size <= most_cases
+  }
+
+  claim succeeds and result.summarizes(cases_of(days[max(0, days.size - length)..]))
+  claim succeeds and layout.is_used_by(result)
+
+  var running = empty_card(layout)
+  for night, day in days {
+    invariant running.summarizes(cases_of(days[max(0, night - length)..night]))
+    invariant identical(running.thresholds(), empty_card(layout).thresholds())
+
+    oldest = max(0, night - length)
+    prove identical(cases_of(days[oldest..night + 1]), cases_of(days[oldest..night]) + day)
+    running.merge(saved_and_read(card_of(layout, day)))
+    prove running.summarizes(cases_of(days[oldest..night + 1]))
+    if night >= length {
+      prove identical(
+        cases_of(days[oldest..night + 1]),
+        days[oldest] + cases_of(days[oldest + 1..night + 1]),
+      )
+      spec rest = cases_of(days[oldest + 1..night + 1])
+      spec no_cases: List<Case> = []
+      prove running.summarizes(no_cases + days[oldest] + rest)
+      running.take_out(saved_and_read(card_of(layout, days[oldest])))
+      prove running.summarizes(no_cases + rest)
+    }
+
+    running = saved_and_read(running)
+  }
+
+  running
+}

@@ -184,6 +184,7 @@ pub fn Scorecard.merge(edit self, other: Scorecard) fails CountError {
 
   claim if fails { identical(self, old self) }
   claim identical(@edges, old @edges)
+  claim if succeeds { @is_sum_of(old self, other) }
   claim if succeeds {
     every ours: List<Case>, theirs: List<Case> {
       if (old self).summarizes(ours) and other.summarizes(theirs) { @summarizes(ours + theirs) }

@@ -33,6 +33,21 @@ pub fn Scorecard.take_out(edit self, other: Scorecard) fails TakeOutError {
   claim identical(@edges, old @edges)
   claim if succeeds { (old self).is_sum_of(self, other) }
 
+  // Cases that are really there are never refused, and the others are just what's left.
+  claim every before: List<Case>, theirs: List<Case>, after: List<Case> {
+    if old @edges == other.edges
+        and (old self).summarizes(before + theirs + after)
+        and other.summarizes(theirs) {
+      succeeds and @summarizes(before + after)
+    }
+  } by {
+    if old @edges == other.edges
+        and (old self).summarizes(before + theirs + after)
+        and other.summarizes(theirs) {
+      summaries_subtract(old self, other, self, before, theirs, after)
+    }
+  }
+
   if @edges != other.edges { fail :different_edges }
 
   // There may be enough cases, but not these ones. What's left has to be a scorecard that some

@@ -31,3 +31,113 @@ proof fn truncating_keeps_close(a: F64, b: F64) {
     and b.to_int(0, ticks_in_one) is some(higher)
     and higher - edge_margin <= lower
 }
+
+proof fn real_cases_fit(cases: [Case], low: F64, high: F64) {
+  require 0.0 <= low <= 1.0, low < high
+  decreases cases.size
+
+  spec count = count_between(cases, true, low, high) + count_between(cases, false, low, high)
+
+  claim count * ticks(low) <= ticks_between(cases, low, high) <= count * ticks(highest_below(high))
+
+  if cases.last() is some(case) {
+    real_cases_fit(cases[..cases.size - 1], low, high)
+    if low <= case.probability < high {
+      ticks_keep_order(low, case.probability)
+      ticks_keep_order(case.probability, highest_below(high))
+    }
+  }
+}
+
+// Whether a bin holds just what another does, and what these cases would put in it.
+spec fn Bin.holds_besides(self, taken: Bin, rest: [Case], low: F64, high: F64) -> Bool {
+  @positives - taken.positives == count_between(rest, true, low, high)
+    and @negatives - taken.negatives == count_between(rest, false, low, high)
+    and @predicted_ticks - taken.predicted_ticks == ticks_between(rest, low, high)
+}
+
+proof fn the_rest_is_held(
+  both: Bin,
+  taken: Bin,
+  before: [Case],
+  theirs: [Case],
+  after: [Case],
+  low: F64,
+  high: F64,
+) {
+  require both.holds(before + theirs + after, low, high), taken.holds(theirs, low, high)
+  claim both.holds_besides(taken, before + after, low, high)
+}
+
+proof fn real_rest_is_plausible(both: Bin, taken: Bin, rest: [Case], low: F64, high: F64) {
+  require both.holds_besides(taken, rest, low, high), 0.0 <= low <= 1.0, low < high
+  claim both.is_plausible_without(taken, low, high)
+
+  real_cases_fit(rest, low, high)
+}
+
+proof fn summaries_subtract(
+  both: Scorecard,
+  taken: Scorecard,
+  left: Scorecard,
+  before: [Case],
+  theirs: [Case],
+  after: [Case],
+) {
+  require both.summarizes(before + theirs + after), taken.summarizes(theirs)
+  require both.edges == taken.edges, identical(left.edges, both.edges)
+  claim both.has_enough_for(taken) and both.is_plausible_without(taken)
+  claim if both.is_sum_of(left, taken) { left.summarizes(before + after) }
+
+  prove every i, bin in taken.bins {
+    bin.holds(theirs, both.edges.at(i), both.edges.at(i + 1))
+  } by {
+    equal_edges_hold_the_same(
+      bin,
+      theirs,
+      taken.edges.at(i),
+      taken.edges.at(i + 1),
+      both.edges.at(i),
+      both.edges.at(i + 1),
+    )
+  }
+
+  prove every i, bin in both.bins {
+    bin.holds_besides(taken.bins[i], before + after, both.edges.at(i), both.edges.at(i + 1))
+  } by {
+    the_rest_is_held(
+      bin,
+      taken.bins[i],
+      before,
+      theirs,
+      after,
+      both.edges.at(i),
+      both.edges.at(i + 1),
+    )
+  }
+
+  prove every i, bin in taken.bins { both.leaves_plausible(i, bin) } by {
+    real_rest_is_plausible(
+      both.bins[i],
+      bin,
+      before + after,
+      both.edges.at(i),
+      both.edges.at(i + 1),
+    )
+  }
+}
+
+pub proof fn a_part_can_be_taken_out(both: Scorecard, rest: Scorecard, taken: Scorecard) {
+  require both.is_sum_of(rest, taken)
+  claim both.has_enough_for(taken) and both.is_plausible_without(taken)
+
+  prove every i, bin in taken.bins { both.leaves_plausible(i, bin) } by {
+    equal_edges_fit_the_same(
+      rest.bins[i],
+      rest.edges.at(i),
+      rest.edges.at(i + 1),
+      both.edges.at(i),
+      both.edges.at(i + 1),
+    )
+  }
+}
