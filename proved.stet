@@ -304,9 +304,9 @@ pub fn is_as_if_never_merged(start: Scorecard, day: Scorecard, changes: [Change]
 
 spec fn cases_of(days: [List<Case>]) -> [Case] { days.flat_map(day => day) }
 
-// README.md's nightly step, for any number of nights and a window of any length. Every scorecard is
-// saved and read back in between. There's no limit on the cases that pass through, only on those
-// that are held at one time.
+// Each night a day is merged in and the oldest is taken out, for a window of any length. Every
+// scorecard is saved and read back in between. There's no limit on the cases that pass through,
+// only on those that are held at one time.
 pub fn window(layout: Layout, days: [List<Case>], length: Int) -> Scorecard {
   proved require layout.is_valid(), length >= 0
   proved require every night in 0..days.size {
@@ -330,6 +330,8 @@ pub fn window(layout: Layout, days: [List<Case>], length: Int) -> Scorecard {
         cases_of(days[oldest..night + 1]),
         days[oldest] + cases_of(days[oldest + 1..night + 1]),
       )
+
+      // `take_out`'s claim is about cases in the middle of a list, and none comes before these.
       spec rest = cases_of(days[oldest + 1..night + 1])
       spec no_cases: List<Case> = []
       prove running.summarizes(no_cases + days[oldest] + rest)

@@ -5,6 +5,7 @@ proof fn floats_are_close(edge: Probability) {
   require edge > 0.0
   claim ticks(edge) - edge_margin <= ticks(highest_below(edge))
 
+  // The number that's this far under the edge is no higher than the last float below it.
   gap = F64.epsilon()
   if edge >= gap {
     lower = edge - gap
@@ -44,7 +45,7 @@ proof fn real_cases_fit(cases: [Case], low: F64, high: F64) {
     real_cases_fit(cases[..cases.size - 1], low, high)
     if low <= case.probability < high {
       ticks_keep_order(low, case.probability)
-      ticks_keep_order(case.probability, highest_below(high))
+      ticks_keep_order(case.probability, highest_below(high))  // The same goes for the top.
     }
   }
 }
