@@ -34,6 +34,31 @@ You can drop edges afterwards, but never add them. So count finely, and coarsen 
 
 To see what your edges may be costing you, compare `cheapest` with `cost_floor`. If the floor is much lower, count more finely in the bin that it names. The floor assumes the luckiest order in that bin, so finer edges may save less than the difference, or nothing.
 
+## The last 30 days
+Each night, merge the new day with the running scorecard, and take out the day that's now too old. Nothing drifts, however many nights you do this.
+
+```stet
+import io
+import json
+import local/scorecard { Scorecard }
+
+fn read(file: Path) -> Scorecard { json.decode<Scorecard>(io.read(file)) }
+
+// Days are numbered from 1. No file is both read and written, so a night can safely be run again.
+fn nightly(day: Int, today: Scorecard) -> Scorecard {
+  var window = copy today
+  if day > 1 { window.merge(read("window-{day - 1}.json")) }
+  if day > 30 { window.take_out(read("day-{day - 30}.json")) }
+
+  io.save("day-{day}.json", json.encode(today))
+  io.save("window-{day}.json", json.encode(window))
+  window
+}
+```
+Later nights need only the last window and the last 30 days' files. Save an empty scorecard for a day with no cases.
+
+In the same way, `later.take_out(earlier)` leaves what a server counted between two of its saved totals.
+
 ## Calls
 A case is *flagged* when `probability >= threshold`. Every scorecard has the edges 0, 1 and infinity, so its thresholds run from flagging everything to flagging nothing. A bin runs from one edge up to, but not including, the next, so predictions of exactly 1 have their own.
 
@@ -44,6 +69,7 @@ A case is *flagged* when `probability >= threshold`. Every scorecard has the edg
 | `Scorecard.with_crowded_edges(digits, places)` | Starts with every decimal from 0 to 0.5 that has at most those significant digits and decimal places, and 1 minus each. It fails unless `digits` is 1 to 4 and `places` is 1 to 15. |
 | `add(probability, is_positive)` | Counts a case. It fails for a NaN, or a number outside 0 to 1. |
 | `merge(other)` | Adds another scorecard's cases. It fails unless their edges are the same. |
+| `take_out(other)` | Removes another scorecard's cases, as the reverse of `merge`. It fails with a `TakeOutError`, which is the first of these that applies: `:different_edges`; `:too_few_cases`, if any bin has fewer positives or fewer negatives than the other's; or `:different_predictions`, if a bin would be left with predictions that its cases couldn't have had. |
 | `a.combined_with(b)` | Returns a new scorecard with the cases of both, and just the edges that both have. It fails only if there would be too many cases. |
 | `coarsened_to([0.5, 0.999])` | Returns a new scorecard with just those edges, 0, 1 and infinity. It fails as `with_edges` does, or with `NotAnEdge` for a number that isn't one of this scorecard's edges. |
 | `in_groups(n)` | Returns a new scorecard with about equal groups. For each k from 1 to n - 1, it keeps the lowest edge that has at least k / n of the cases below it, so there may be fewer than n. It fails if n is less than 1. |
@@ -62,15 +88,19 @@ A ratio with an empty denominator is undefined, which is `none`.
 
 Take care with these:
 - Predictions and edges are compared as F64s, and an F32's 0.7 is just under the edge 0.7. If your filter compares F32s, pass its F32 thresholds to `with_edges`.
+- Take out only cases that are really there. A scorecard doesn't remember what was merged into it, so it can't refuse other cases if what they leave is plausible. Its reports may then be wrong.
 - Each `confusion_at` takes as long as `confusions()`, so call that once if you want many tables.
 
-Memory depends only on the number of edges. With a thousand, `add` takes about 12 ns if they're even and 30 ns if they aren't, and a report or a coarsening takes under 0.1 ms. With the finest crowded edges, of which there are 208,002, `add` takes about 100 ns, and the cost floor or a coarsening a few ms. `in_groups` goes through the edges and not the groups, so n can be as large as you like.
+Memory depends only on the number of edges. With a thousand, `add` takes about 12 ns if they're even and 30 ns if they aren't, and a report or a coarsening takes under 0.1 ms. With the finest crowded edges, of which there are 208,002, `add` takes about 100 ns, and the cost floor or a coarsening a few ms. `in_groups` goes through the edges and not the groups, so n can be as large as you like. With the recommended edges, `merge` takes about 5 µs and `take_out` about 10, however many cases there are.
 
 ## What's proved
 The proofs compare a scorecard with the list of all the cases that were added or merged into it. They cover up to 2^48 cases, and tests try a few scorecards that are larger. proved.stet follows the cases the whole way: two scorecards with even, chosen or crowded edges are filled, saved, read back and merged, none of which fails, and then give the tables, the calibration, the ranking score, the cheapest threshold and the cost floor for all of their cases.
 - `Scorecard(steps)` has just the edges i / steps, for i from 0 to `steps`, and infinity. `with_edges` has just yours, 0, 1 and infinity, and fails only for the reasons above, naming the first edge that's wrong.
 - `with_crowded_edges` has just the edges above, each as a whole number divided by a power of ten, and infinity. It fails just when the digits or the places are out of range, and says which.
 - Each case is counted once, in its bin, and a merged scorecard equals one that had seen the cases of both. `add` and `merge` fail only for the reasons above, give the right one, and then change nothing.
+- `take_out` subtracts just the other's positives, negatives and predictions from each bin, and keeps the edges. It fails just for the reasons above, gives the right one, and then changes nothing.
+- Merge a scorecard in, and then add, merge and take out whatever you like, so long as each of those calls would be accepted with or without it. It can then always be taken out, which leaves the scorecard that you'd have had without it. That holds for scorecards of any size.
+- A nightly window of any length, with every scorecard saved and read back, is never refused and holds just the cases of its last days, after any number of nights. The limit of 2^48 is only on the cases that it holds at one time.
 - A coarsened, grouped or combined scorecard equals one that started with its edges and was given the same cases, and reads back from JSON as it was. Each call keeps just the edges that the table above says, and fails just for the reasons there. `coarsened_to` names the first number that's wrong, and why.
 - All four counts are exact, at every edge.
 - The true ranking score is within the bounds, whether a tie counts as a loss, a win or half of one. Each is a share of the counts from `pairs()`, rounded outward by less than one in the twelfth decimal place. Apart from that rounding, they differ by no more than the share of pairs whose cases are in one bin.
@@ -83,9 +113,10 @@ The proofs compare a scorecard with the list of all the cases that were added or
 - No count or cost overflows.
 
 ## What's only tested
-The tests also compare every report with one that's worked out from a kept list of cases, and take a scorecard with a million edges through saving, merging, coarsening and every report. Another counts 400,000 overconfident predictions with the finest crowded edges, and compares the floor with their best threshold. Those in tests/ are run again from a program that has added the package.
+The tests also compare every report with one that's worked out from a kept list of cases, and take a scorecard with a million edges through saving, merging, coarsening, taking out and every report. Another counts 400,000 overconfident predictions with the finest crowded edges, and compares the floor with their best threshold. Those in tests/ are run again from a program that has added the package.
 - `pairs()` counts a pair as won just when an edge puts its positive case above its negative one. The proofs say that its counts bound the true ones.
 - The saved format stays the same from one version to the next.
+- The nightly step above, with its files.
 - The words of each error's message.
 - Dividing i by `steps`, or a whole number by a power of ten, gives the float that you'd type, such as 0.3 or 0.9993.
 - `in_groups` finishes at once for the largest n.
