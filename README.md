@@ -94,19 +94,23 @@ Take care with these:
 Memory depends only on the number of edges. With a thousand, `add` takes about 12 ns if they're even and 30 ns if they aren't, and a report or a coarsening takes under 0.1 ms. With the finest crowded edges, of which there are 208,002, `add` takes about 100 ns, and the cost floor or a coarsening a few ms. `in_groups` goes through the edges and not the groups, so n can be as large as you like. With the recommended edges, `merge` takes about 5 µs and `take_out` about 10, however many cases there are.
 
 ## What's proved
-The proofs compare a scorecard with the list of all the cases that were added or merged into it. They cover up to 2^48 cases, and tests try a few scorecards that are larger. proved.stet follows the cases the whole way: two scorecards with even, chosen or crowded edges are filled, saved, read back and merged, none of which fails, and then give the tables, the calibration, the ranking score, the cheapest threshold and the cost floor for all of their cases.
+The proofs compare a scorecard with the list of cases that it stands for: those that were added or merged into it, and not yet taken out. They cover up to 2^48 cases, and tests try a few scorecards that are larger. proved.stet follows the cases the whole way, from adding them, through saving and merging, to each report.
+
+**The reports are only proved right for a scorecard that holds real cases.** That's no longer so once you take out cases that weren't in it, or read a file whose numbers were changed. Neither is always refused.
+
 - `Scorecard(steps)` has just the edges i / steps, for i from 0 to `steps`, and infinity. `with_edges` has just yours, 0, 1 and infinity, and fails only for the reasons above, naming the first edge that's wrong.
 - `with_crowded_edges` has just the edges above, each as a whole number divided by a power of ten, and infinity. It fails just when the digits or the places are out of range, and says which.
 - Each case is counted once, in its bin, and a merged scorecard equals one that had seen the cases of both. `add` and `merge` fail only for the reasons above, give the right one, and then change nothing.
-- `take_out` subtracts just the other's positives, negatives and predictions from each bin, and keeps the edges. It fails just for the reasons above, gives the right one, and then changes nothing.
-- Merge a scorecard in, and then add, merge and take out whatever you like, so long as each of those calls would be accepted with or without it. It can then always be taken out, which leaves the scorecard that you'd have had without it. That holds for scorecards of any size.
-- A nightly window of any length, with every scorecard saved and read back, is never refused and holds just the cases of its last days, after any number of nights. The limit of 2^48 is only on the cases that it holds at one time.
+- `take_out` subtracts just the other's positives, negatives and predictions from each bin, and keeps the edges. It fails just for the reasons above, gives the right one, and then changes nothing. If the edges match and the other's cases are really there, it's never refused, and leaves just the rest.
+- A scorecard of any size that was merged in can be taken out later, which leaves just what you'd have had without it. You may add, merge and take out others in between, so long as each of those calls succeeds, and would have succeeded without it too.
+- A nightly window of any length is never refused, and holds just the cases of its last days, so long as each day is taken out once, with the same cases that it was merged with. That holds after any number of nights, with every scorecard saved and read back. The limit of 2^48 is only on the cases that the window holds at one time.
 - A coarsened, grouped or combined scorecard equals one that started with its edges and was given the same cases, and reads back from JSON as it was. Each call keeps just the edges that the table above says, and fails just for the reasons there. `coarsened_to` names the first number that's wrong, and why.
 - All four counts are exact, at every edge.
-- The true ranking score is within the bounds, whether a tie counts as a loss, a win or half of one. Each is a share of the counts from `pairs()`, rounded outward by less than one in the twelfth decimal place. Apart from that rounding, they differ by no more than the share of pairs whose cases are in one bin.
+- The true ranking score is within the bounds, whether a tie counts as a loss, a win or half of one. Each bound is worked out from `pairs()`, and rounded outward by less than one in the twelfth decimal place. Apart from that rounding, the bounds differ by no more than the share of pairs whose positive and negative case are in the same bin.
 - Multiplying a bound by any whole number from minus a million to a million, or adding up a million bounds, never overflows and gives the exact result. That holds for every scorecard, of any size.
 - No edge costs less than the recommended one, and nor does flagging everything or nothing. If edges tie, the highest is recommended.
-- No threshold costs less than the floor, whether or not it's an edge, and the floor is never above the recommendation's cost. It names a bin just when it's below that cost. The floor is then exactly what the luckiest order in that bin would cost, and the bin can hold more than one number. No other such bin could cost less, and no higher one as little. (A NaN isn't taken as a threshold. It flags nothing, as infinity does.)
+- No threshold costs less than the floor, whether or not it's an edge, and the floor is never above the recommendation's cost. A NaN doesn't count as a threshold.
+- The floor names a bin just when it's below the recommendation's cost, and is then exactly what the luckiest order in that bin would cost. Of the bins that can hold more than one number, that's the cheapest, or the highest if several tie.
 - Precision, recall, both calibration rates and the ranking score are undefined exactly when their denominators are empty. Precision, recall and the observed rate are otherwise the right counts divided as floats.
 - A bin's predicted rate is worked out from just its own cases, each kept to 15 digits or 18 decimal places, whichever is coarser. It's never outside the bin: if that rounding would take it there, it's the nearest probability in the bin.
 - A scorecard reads back from JSON as it was written, so the checks below never refuse one that was really counted.
@@ -116,7 +120,7 @@ The proofs compare a scorecard with the list of all the cases that were added or
 The tests also compare every report with one that's worked out from a kept list of cases, and take a scorecard with a million edges through saving, merging, coarsening, taking out and every report. Another counts 400,000 overconfident predictions with the finest crowded edges, and compares the floor with their best threshold. Those in tests/ are run again from a program that has added the package.
 - `pairs()` counts a pair as won just when an edge puts its positive case above its negative one. The proofs say that its counts bound the true ones.
 - The saved format stays the same from one version to the next.
-- The nightly step above, with its files.
+- The nightly step above, with its files. Running a night again is only tested with the same cases, and before the next night has run.
 - The words of each error's message.
 - Dividing i by `steps`, or a whole number by a power of ten, gives the float that you'd type, such as 0.3 or 0.9993.
 - `in_groups` finishes at once for the largest n.
