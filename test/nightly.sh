@@ -1,0 +1,56 @@
+#!/bin/sh
+# Builds the nightly step just as README.md shows it, in a program that has added the package, and
+# runs each night as a process of its own, on real files.
+set -eu
+
+package=$PWD
+work=$(mktemp -d)
+trap 'rm -rf "$work"' EXIT
+
+fail() {
+  echo "$1" >&2
+  exit 1
+}
+
+step=$(sed -n '/^## The last 30 days/,/^## Calls/p' README.md | sed -n '/^```stet/,/^```$/p' | grep -v '^```')
+
+# The other tests of the step run a copy of it, and say nothing of README.md unless the two match.
+case $(cat tests/nightly.tests) in
+  *"$(printf '%s\n' "$step" | grep -v '^import ')"*) ;;
+  *) fail "tests/nightly.tests should have the step just as README.md shows it" ;;
+esac
+
+stet new "$work/user" tool empty
+cd "$work/user"
+echo '  may edit .' >> package.stet
+stet add "$package" local/scorecard
+printf '%s\n' "$step" > src/main.stet
+cat >> src/main.stet <<'END'
+
+// Takes the day, and then the predictions of any late positives.
+fn main() {
+  args = Env.args()
+  var today = Scorecard(10)
+  today.add(0.95, is_positive: true)
+  today.add(0.05, is_positive: false)
+  for late in args[1..] { today.add(late.to_float() else panic("not a number"), is_positive: true) }
+
+  window = nightly(args[0].to_int() else panic("not a day"), today)
+  Console.print("{window.positives} and {window.negatives}")
+}
+END
+stet build src/main.stet --dev -o "$work/nightly"
+
+start_afresh() { cd "$(mktemp -d "$work/nights.XXXXXX")"; }
+night() { "$work/nightly" "$@"; }
+
+# Runs the nights from $1 to $2, and checks that each has the right counts.
+nights() {
+  for day in $(seq "$1" "$2"); do
+    days=$((day < 30 ? day : 30))
+    [ "$(night "$day")" = "$days and $days" ] || fail "night $day should have $days and $days"
+  done
+}
+
+start_afresh
+nights 1 100
