@@ -29,3 +29,60 @@ test "the nightly step keeps just the last 30 days, even if a night is run twice
     for _ in 0..2 { expect nightly(day, cases_on(day)) == rebuilt }
   }
 }
+
+// Most days below have just these two cases, and some have a late positive too.
+fn usual_day() -> Scorecard { card_with(10, [0.95], [0.05]) }
+fn late_day(late: F64 = 0.95) -> Scorecard { card_with(10, [0.95, late], [0.05]) }
+
+fn totals(window: Scorecard) -> (Int, Int) { (window.positives, window.negatives) }
+
+// Runs these nights with the usual cases, in a window that holds no others.
+fn run_usual_nights(first: Int, last: Int) {
+  for day in first..=last {
+    expect totals(nightly(day, usual_day())) == (min(day, 30), min(day, 30))
+  }
+}
+
+// Runs a night, and returns its message if it fails.
+fn refusal(day: Int, today: Scorecard) -> Text? {
+  _ = nightly(day, today) catch error { return "{error}" }
+  none
+}
+
+fn is_refused_as_final(day: Int, today: Scorecard) -> Bool {
+  refusal(day, today) == "day {day} is final, and was saved with other cases"
+}
+
+fn saved_files() -> Map<Text, List<u8>> {
+  var files = copy Fs.files
+  files.retain((name, _) => name.ends_with(".json"))
+  files
+}
+
+test "an earlier night is refused with any other scorecard, and later windows are right" {
+  run_usual_nights(1, 2)
+  before = saved_files()
+  for other in [late_day(), late_day(0.35), card_with(10, [0.96], [0.05])] {
+    expect is_refused_as_final(1, other)
+    expect saved_files() == before
+  }
+
+  run_usual_nights(3, 100)
+}
+
+test "the latest night is refused with a late case, whether or not the disk has room" {
+  run_usual_nights(1, 10)
+  before = saved_files()
+  match each("room for the day alone", "full", "room") {
+    "room for the day alone" => Fs.max_file_size = json.encode(late_day()).size
+    "full" => Fs.fullness = :full
+    else => {}
+  }
+
+  expect refusal(10, late_day()) is not none
+  expect saved_files() == before
+
+  Fs.max_file_size = 1 << 30
+  Fs.fullness = :not_full
+  run_usual_nights(11, 100)
+}
