@@ -3,7 +3,7 @@ import io
 import json
 import scorecard { Scorecard }
 import system { FakeDisk }
-import ./samples { card_with }
+import ./samples { Prediction, card_with }
 
 with Fs, Disk, FileInfo, FileControl = FakeDisk.new()
 
@@ -85,4 +85,74 @@ test "the latest night is refused with a late case, whether or not the disk has 
   Fs.max_file_size = 1 << 30
   Fs.fullness = :not_full
   run_usual_nights(11, 100)
+}
+
+// What a window should hold, rebuilt from each day as it was first saved.
+fn window_of(days: [Scorecard], night: Int) -> Scorecard {
+  var window = Scorecard(10)
+  for day in days[max(0, night - 30)..night] { window.merge(day) }
+  window
+}
+
+// Which night to run, when some have been finished.
+table Night | ahead: Int {
+  just_left | -30
+  oldest    | -29
+  previous  | -1
+  latest    | 0
+  next      | 1
+  too_early | 2
+}
+
+type Cases = same | late(Prediction) | empty
+
+fn Cases.on(self, day: Int) -> Scorecard {
+  var card = cases_on(day)
+  match self {
+    :same => {}
+    :late(prediction) => card.add(prediction.value(), true)
+    :empty => return Scorecard(10)
+  }
+
+  card
+}
+
+type Finished = Int where 0 <= it <= 33
+type DiskCall = Int where 0 <= it <= 60
+data Run { night: Night, cases: Cases, failing_call: DiskCall? }
+type Runs = List<Run> where it.size <= 12
+
+test "every window holds its last 30 days as first saved, however nights are repeated or fail" (
+  start: Finished,
+  runs: Runs,
+) {
+  set_time_limit(120s)
+  var days = List.filled_by(start, i => cases_on(i + 1)), finished: Int = start
+  for i, today in days { _ = nightly(i + 1, today) }
+
+  for run in runs {
+    day = max(1, finished + run.night.ahead)
+    today = run.cases.on(day)
+    before = saved_files()
+    may_run = day <= finished + 1 and (day > days.size or days[day - 1] == today)
+
+    if run.failing_call is some(call) { Fs.failing_calls = [call] }
+    window: Scorecard? = nightly(day, today) catch _ { none }
+    Fs.failing_calls = []
+
+    if not may_run {
+      expect window is none and saved_files() == before
+      continue
+    }
+
+    // A run that fails may have saved the day, or both files.
+    if day > days.size and io.exists("day-{day}.json") { days.push(today) }
+    if day > finished and io.exists("window-{day}.json") { finished = day }
+    if window is not none or run.failing_call is none { expect window == window_of(days, day) }
+  }
+
+  // Some mistakes only show when their day leaves the window.
+  last = days.size + 30
+  while days.size < last { days.push(cases_on(days.size + 1)) }
+  for day in finished + 1..=last { expect nightly(day, days[day - 1]) == window_of(days, day) }
 }
