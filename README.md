@@ -42,20 +42,36 @@ import io
 import json
 import local/scorecard { Scorecard }
 
+type DayIsFinal { day: Int }
+
+DayIsFinal is Shown {
+  fn text(self) -> LogLine { "day {@day} is final, and was saved with other cases" }
+}
+
 fn read(file: Path) -> Scorecard { json.decode<Scorecard>(io.read(file)) }
 
-// Days are numbered from 1. No file is both read and written, so a night can safely be run again.
+// Days are numbered from 1.
 fn nightly(day: Int, today: Scorecard) -> Scorecard {
+  is_saved = io.exists("day-{day}.json")
+  if is_saved and read("day-{day}.json") != today { fail DayIsFinal { day } }
+
   var window = copy today
   if day > 1 { window.merge(read("window-{day - 1}.json")) }
   if day > 30 { window.take_out(read("day-{day - 30}.json")) }
 
+  // The day is saved first, so that no window holds a day that could still change.
   io.save("day-{day}.json", json.encode(today))
   io.save("window-{day}.json", json.encode(window))
   window
 }
 ```
-Later nights need only the last window and the last 30 days' files. Save an empty scorecard for a day with no cases.
+**A saved day is final, for as long as its file is kept.** Outcomes that come in late go in the next night's scorecard.
+- Running a night again with an equal scorecard gives the same window, so long as the files that it needs are still there. Any other scorecard is refused, and no saved scorecard changes.
+- To finish a night that was cut short, run it again with the same cases. Until then, the next night either fails or is right.
+- If its day was saved and you no longer have just those cases, finish it from that file, with `nightly(day, read("day-{day}.json"))`. Cases that the file lacks go in the next night's scorecard.
+- A night that's run too early fails, and doesn't make its day final.
+
+Once a night has succeeded, later nights need only its window and the last 30 days' files. Run a night with an empty scorecard for a day with no cases.
 
 In the same way, `later.take_out(earlier)` leaves what a server counted between two of its saved totals.
 
@@ -120,7 +136,7 @@ The proofs compare a scorecard with the list of cases that it stands for: those 
 The tests also compare every report with one that's worked out from a kept list of cases, and take a scorecard with a million edges through saving, merging, coarsening, taking out and every report. Another counts 400,000 overconfident predictions with the finest crowded edges, and compares the floor with their best threshold. Those in tests/ are run again from a program that has added the package.
 - `pairs()` counts a pair as won just when an edge puts its positive case above its negative one. The proofs say that its counts bound the true ones.
 - The saved format stays the same from one version to the next.
-- The nightly step above, with its files. Running a night again is only tested with the same cases, and before the next night has run.
+- The nightly step above, with its files, and its rule that a saved day is final. Random histories repeat nights and make disk calls fail, and each window is compared with one that's rebuilt from its days as they were first saved.
 - The words of each error's message.
 - Dividing i by `steps`, or a whole number by a power of ten, gives the float that you'd type, such as 0.3 or 0.9993.
 - `in_groups` finishes at once for the largest n.

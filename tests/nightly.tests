@@ -7,14 +7,24 @@ import ./samples { Prediction, card_with }
 
 with Fs, Disk, FileInfo, FileControl = FakeDisk.new()
 
+type DayIsFinal { day: Int }
+
+DayIsFinal is Shown {
+  fn text(self) -> LogLine { "day {@day} is final, and was saved with other cases" }
+}
+
 fn read(file: Path) -> Scorecard { json.decode<Scorecard>(io.read(file)) }
 
-// Days are numbered from 1. No file is both read and written, so a night can safely be run again.
+// Days are numbered from 1.
 fn nightly(day: Int, today: Scorecard) -> Scorecard {
+  is_saved = io.exists("day-{day}.json")
+  if is_saved and read("day-{day}.json") != today { fail DayIsFinal { day } }
+
   var window = copy today
   if day > 1 { window.merge(read("window-{day - 1}.json")) }
   if day > 30 { window.take_out(read("day-{day - 30}.json")) }
 
+  // The day is saved first, so that no window holds a day that could still change.
   io.save("day-{day}.json", json.encode(today))
   io.save("window-{day}.json", json.encode(window))
   window
@@ -79,12 +89,19 @@ test "the latest night is refused with a late case, whether or not the disk has 
     else => {}
   }
 
-  expect refusal(10, late_day()) is not none
+  expect is_refused_as_final(10, late_day())
   expect saved_files() == before
 
   Fs.max_file_size = 1 << 30
   Fs.fullness = :not_full
   run_usual_nights(11, 100)
+}
+
+test "a saved day is named in the refusal, even if the night would fail for another reason" {
+  run_usual_nights(1, 2)
+  expect is_refused_as_final(2, card_with(20, [0.95], [0.05]))
+  io.remove("window-1.json")
+  expect is_refused_as_final(2, late_day())
 }
 
 // What a window should hold, rebuilt from each day as it was first saved.
