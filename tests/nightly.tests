@@ -3,6 +3,7 @@ import io
 import json
 import scorecard { Scorecard }
 import system { FakeDisk }
+import tasks
 import ./samples { Prediction, card_with }
 
 with Fs, Disk, FileInfo, FileControl = FakeDisk.new()
@@ -102,6 +103,25 @@ test "a saved day is named in the refusal, even if the night would fail for anot
   expect is_refused_as_final(2, card_with(20, [0.95], [0.05]))
   io.remove("window-1.json")
   expect is_refused_as_final(2, late_day())
+}
+
+test "of two runs of a night at once with different cases, just one succeeds" {
+  run_usual_nights(1, 1)
+  (usual, late) =
+    simulate(only: [], () => tasks.all(() => refusal(2, usual_day()), () => refusal(2, late_day())))
+
+  expect (usual is none) != (late is none)
+  expect (usual else late) == "day 2 is final, and was saved with other cases"
+
+  for day in 3..=30 { _ = nightly(day, usual_day()) }
+  expect totals(nightly(31, usual_day())) == (if late is none { 31 } else { 30 }, 30)
+  run_usual_nights(32, 32)
+}
+
+test "two runs of a night at once with the same cases both succeed" {
+  run_usual_nights(1, 1)
+  windows = simulate(only: [], () => tasks.map_index(2, _ => nightly(2, usual_day())))
+  expect windows.map(totals) == [(2, 2), (2, 2)]
 }
 
 // What a window should hold, rebuilt from each day as it was first saved.
