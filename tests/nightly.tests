@@ -131,6 +131,17 @@ fn window_of(days: [Scorecard], night: Int) -> Scorecard {
   window
 }
 
+// Runs nights that each have cases of their own, and returns their days.
+fn run_first_nights(count: Size) -> List<Scorecard> {
+  days = List.filled_by(count, i => cases_on(i + 1))
+  for i, today in days { _ = nightly(i + 1, today) }
+  days
+}
+
+fn try_night(day: Int, today: Scorecard) -> Scorecard? {
+  nightly(day, today) catch _ { none }
+}
+
 // Which night to run, when some have been finished.
 table Night | ahead: Int {
   just_left | -30
@@ -164,9 +175,7 @@ test "every window holds its last 30 days as first saved, however nights are rep
   runs: Runs,
 ) {
   set_time_limit(120s)
-  var days = List.filled_by(start, i => cases_on(i + 1)), finished: Int = start
-  for i, today in days { _ = nightly(i + 1, today) }
-
+  var days = run_first_nights(start), finished: Int = start
   for run in runs {
     day = max(1, finished + run.night.ahead)
     today = run.cases.on(day)
@@ -174,7 +183,7 @@ test "every window holds its last 30 days as first saved, however nights are rep
     may_run = day <= finished + 1 and (day > days.size or days[day - 1] == today)
 
     if run.failing_call is some(call) { Fs.failing_calls = [call] }
-    window: Scorecard? = nightly(day, today) catch _ { none }
+    window = try_night(day, today)
     Fs.failing_calls = []
 
     if not may_run {
@@ -192,4 +201,47 @@ test "every window holds its last 30 days as first saved, however nights are rep
   last = days.size + 30
   while days.size < last { days.push(cases_on(days.size + 1)) }
   for day in finished + 1..=last { expect nightly(day, days[day - 1]) == window_of(days, day) }
+}
+
+// Whether runs that were made one at a time, in this order, would give these windows and leave the
+// files that are there now. Each run is a day and its scorecard.
+fn is_explained_by(
+  order: [Int],
+  take days: List<Scorecard>,
+  runs: [(Int, Scorecard)],
+  windows: [Scorecard?],
+) -> Bool {
+  for i in order {
+    (day, today) = runs[i]
+    if day == days.size + 1 { days.push(today) }
+    expected: Scorecard? = if days.get(day - 1) == today { window_of(days, day) } else { none }
+    if windows[i] != expected { return false }
+  }
+
+  for i, today in days {
+    if read("day-{i + 1}.json") != today { return false }
+    if read("window-{i + 1}.json") != window_of(days, i + 1) { return false }
+  }
+
+  saved_files().size == 2 * days.size
+}
+
+// Overlapping runs are of the latest night or the next two, so that they often meet.
+type Ahead = Int where 0 <= it <= 2
+
+const orders = [[0, 1, 2], [0, 2, 1], [1, 0, 2], [1, 2, 0], [2, 0, 1], [2, 1, 0]]
+
+test "any runs that overlap end as if one had followed another" (
+  start: Finished,
+  draws: [(Ahead, Cases); 3],
+) {
+  set_time_limit(120s)
+  days = run_first_nights(start)
+  runs = draws.map(((ahead, cases)) => {
+    day = max(1, start + ahead)
+    (day, cases.on(day))
+  })
+
+  windows = simulate(only: [], () => tasks.map(runs, ((day, today)) => try_night(day, today)))
+  expect orders.any(order => is_explained_by(order, days, runs, windows))
 }
