@@ -16,7 +16,7 @@ Is it right that taking out has a third refusal? The ticket names two: other edg
 10. A coarsened or combined scorecard equals the one that I'd have had by starting with its edges and adding the same cases, and saves and reads back like any other. Those that I gave are unchanged.
 11. No threshold at all would have cost me less than the cost floor, and the floor is never above the recommendation's cost.
 12. Merging a scorecard in and later taking it out always works, and leaves just what I'd have had if I'd never merged it, however many nights I do this. The one that I take out is unchanged.
-13. Every window that README.md's nightly step gives me holds just its last 30 days, each once and as first saved, however nights are repeated or cut short.
+13. Every window that README.md's nightly step gives me holds just its last 30 days, each once and as first saved, however nights are repeated, overlapped or cut short.
 14. A night that's refused leaves every saved scorecard as it was.
 
 ## Other rules

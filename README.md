@@ -52,6 +52,9 @@ fn read(file: Path) -> Scorecard { json.decode<Scorecard>(io.read(file)) }
 
 // Days are numbered from 1.
 fn nightly(day: Int, today: Scorecard) -> Scorecard {
+  // Runs take turns. One that returns, fails or is killed lets the next in.
+  _turn = io.lock("nightly.lock")
+
   is_saved = io.exists("day-{day}.json")
   if is_saved and read("day-{day}.json") != today { fail DayIsFinal { day } }
 
@@ -67,6 +70,7 @@ fn nightly(day: Int, today: Scorecard) -> Scorecard {
 ```
 **A saved day is final, for as long as its file is kept.** Outcomes that come in late go in the next night's scorecard.
 - Running a night again with an equal scorecard gives the same window, so long as the files that it needs are still there. Any other scorecard is refused, and no saved scorecard changes.
+- Runs that overlap end as if one had followed the other. They take turns by locking the empty file nightly.lock, so leave that in place.
 - To finish a night that was cut short, run it again with the same cases. Until then, the next night either fails or is right.
 - If its day was saved and you no longer have just those cases, finish it from that file, with `nightly(day, read("day-{day}.json"))`. Cases that the file lacks go in the next night's scorecard.
 - A night that's run too early fails, and doesn't make its day final.
@@ -136,7 +140,7 @@ The proofs compare a scorecard with the list of cases that it stands for: those 
 The tests also compare every report with one that's worked out from a kept list of cases, and take a scorecard with a million edges through saving, merging, coarsening, taking out and every report. Another counts 400,000 overconfident predictions with the finest crowded edges, and compares the floor with their best threshold. Those in tests/ are run again from a program that has added the package.
 - `pairs()` counts a pair as won just when an edge puts its positive case above its negative one. The proofs say that its counts bound the true ones.
 - The saved format stays the same from one version to the next.
-- The nightly step above, with its files, and its rule that a saved day is final. Random histories repeat nights and make disk calls fail, and each window is compared with one that's rebuilt from its days as they were first saved.
+- The nightly step above, with its files, and its rule that a saved day is final. Random histories repeat nights and make disk calls fail, and each window is compared with one that's rebuilt from its days as they were first saved. Simulations overlap runs in many orders.
 - The words of each error's message.
 - Dividing i by `steps`, or a whole number by a power of ten, gives the float that you'd type, such as 0.3 or 0.9993.
 - `in_groups` finishes at once for the largest n.

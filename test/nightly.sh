@@ -54,3 +54,21 @@ nights() {
 
 start_afresh
 nights 1 100
+
+# Of two runs of a night at once with different cases, just one succeeds, and its day is the one
+# that counts. Without the lock, most tries go wrong.
+for _ in $(seq 20); do
+  start_afresh
+  nights 1 1
+  night 2 > usual 2>&1 &
+  night 2 0.95 > late 2>&1 || true
+  wait
+
+  case "$(cat usual) / $(cat late)" in
+    "2 and 2 / "*"day 2 is final"*) positives=3 ;;
+    *"day 2 is final"*" / 3 and 2") positives=4 ;;
+    *) fail "just one run should succeed, but they said: $(cat usual late)" ;;
+  esac
+
+  [ "$(night 3)" = "$positives and 3" ] || fail "night 3 should hold the day that succeeded"
+done

@@ -18,6 +18,9 @@ fn read(file: Path) -> Scorecard { json.decode<Scorecard>(io.read(file)) }
 
 // Days are numbered from 1.
 fn nightly(day: Int, today: Scorecard) -> Scorecard {
+  // Runs take turns. One that returns, fails or is killed lets the next in.
+  _turn = io.lock("nightly.lock")
+
   is_saved = io.exists("day-{day}.json")
   if is_saved and read("day-{day}.json") != today { fail DayIsFinal { day } }
 
