@@ -140,7 +140,7 @@ The proofs compare a scorecard with the list of cases that it stands for: those 
 The tests also compare every report with one that's worked out from a kept list of cases, and take a scorecard with a million edges through saving, merging, coarsening, taking out and every report. Another counts 400,000 overconfident predictions with the finest crowded edges, and compares the floor with their best threshold. Those in tests/ are run again from a program that has added the package.
 - `pairs()` counts a pair as won just when an edge puts its positive case above its negative one. The proofs say that its counts bound the true ones.
 - The saved format stays the same from one version to the next.
-- The nightly step above, with its files, and its rule that a saved day is final. Random histories repeat nights and make disk calls fail, and each window is compared with one that's rebuilt from its days as they were first saved. Simulations overlap runs in many orders.
+- The nightly step above, with its files, and its rule that a saved day is final. Random histories repeat nights and make disk calls fail, and each window is compared with one that's rebuilt from its days as they were first saved. One night is killed, loses power or meets a disk error at each point in turn. Simulations overlap runs in many orders, with and without faults.
 - The words of each error's message.
 - Dividing i by `steps`, or a whole number by a power of ten, gives the float that you'd type, such as 0.3 or 0.9993.
 - `in_groups` finishes at once for the largest n.

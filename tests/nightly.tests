@@ -2,6 +2,7 @@
 import io
 import json
 import scorecard { Scorecard }
+import sim
 import system { FakeDisk }
 import tasks
 import ./samples { Prediction, card_with }
@@ -127,6 +128,68 @@ test "two runs of a night at once with the same cases both succeed" {
   expect windows.map(totals) == [(2, 2), (2, 2)]
 }
 
+test "a night that's run again with the same cases gives the same window" {
+  run_usual_nights(1, 40)
+  before = saved_files()
+  expect totals(nightly(5, usual_day())) == (5, 5)
+  expect totals(nightly(35, usual_day())) == (30, 30)
+  expect saved_files() == before
+  run_usual_nights(41, 41)
+}
+
+test "a late case goes in the next night, and leaves the window with it" {
+  run_usual_nights(1, 1)
+  expect totals(nightly(2, late_day(0.35))) == (3, 2)
+  for day in 3..=30 { _ = nightly(day, usual_day()) }
+  expect totals(nightly(31, usual_day())) == (31, 30)
+  run_usual_nights(32, 32)
+}
+
+test "a night that's run too early doesn't make its day final" {
+  run_usual_nights(1, 1)
+  expect nightly(3, usual_day()) fails io.Error { reason: :missing, .. }
+  run_usual_nights(2, 2)
+  expect totals(nightly(3, late_day())) == (4, 3)
+}
+
+type Cut = failed_call | killed | power_lost(Int)
+
+// A night makes fewer calls to the disk than this.
+const most_calls = 60
+
+test "a night that's cut short at any point is finished by running it again" {
+  set_time_limit(120s)
+  run_usual_nights(1, 9)
+  cut = each(Cut.failed_call, :killed, :power_lost(0), :power_lost(1))
+  point = each(0..=most_calls)
+  if cut == :failed_call { Fs.failing_calls = [point] } else { Fs.power_loss_after = point }
+  window = try_night(10, usual_day())
+  if point == most_calls { expect window is not none }  // So no point was left out.
+
+  Fs.failing_calls = []
+  match cut {
+    :failed_call => {}
+    :killed => Fs.kill_process()
+    :power_lost(seed) => Fs.restart(seed)
+  }
+
+  Fs.power_loss_after = -1
+  if try_night(11, usual_day()) is some(next) { expect totals(next) == (11, 11) }
+  run_usual_nights(10, 100)
+}
+
+test "a night whose day was saved can be finished from that day's file" {
+  run_usual_nights(1, 9)
+  Fs.max_file_size = json.encode(late_day()).size
+  expect nightly(10, late_day()) fails io.Error { reason: :too_large, .. }
+
+  Fs.max_file_size = 1 << 30
+  expect nightly(11, usual_day()) fails io.Error { reason: :missing, .. }
+  expect is_refused_as_final(10, usual_day())
+  expect totals(nightly(10, read("day-10.json"))) == (11, 10)
+  expect totals(nightly(11, usual_day())) == (12, 11)
+}
+
 // What a window should hold, rebuilt from each day as it was first saved.
 fn window_of(days: [Scorecard], night: Int) -> Scorecard {
   var window = Scorecard(10)
@@ -247,4 +310,28 @@ test "any runs that overlap end as if one had followed another" (
 
   windows = simulate(only: [], () => tasks.map(runs, ((day, today)) => try_night(day, today)))
   expect orders.any(order => is_explained_by(order, days, runs, windows))
+}
+
+test "whatever fails while runs overlap, each window holds the days that end up saved" {
+  set_time_limit(120s)
+  _ = run_first_nights(1)
+  runs = [(2, cases_on(2)), (2, late_day()), (3, cases_on(3))]
+  windows =
+    simulate(() => tasks.map(runs, ((day, today)) => sim.with_crashes(() => try_night(day, today))))
+
+  Fs.restart(Sim.below(9))  // The power fails, and some or all of what wasn't synced is lost.
+
+  // Finish each night as README.md says to.
+  var days = List<Scorecard>()
+  for day in 1..=3 {
+    today = if io.exists("day-{day}.json") { read("day-{day}.json") } else { usual_day() }
+    days.push(today)
+    expect nightly(day, today) == window_of(days, day)
+  }
+
+  for i, (day, today) in runs {
+    if windows[i] is some(window) {
+      expect days[day - 1] == today and window == window_of(days, day)
+    }
+  }
 }
