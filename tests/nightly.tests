@@ -152,6 +152,19 @@ test "a night that's run too early doesn't make its day final" {
   expect totals(nightly(3, late_day())) == (4, 3)
 }
 
+test "a day whose file was removed can't come back with other cases" {
+  run_usual_nights(1, 31)
+  io.remove("day-1.json")
+  if each(false, true) { io.remove("window-1.json") }
+  before = saved_files()
+  expect try_night(1, late_day()) is none
+
+  // This would take the new day 1 out of a window that holds the old one.
+  expect try_night(31, usual_day()) is none
+  expect saved_files() == before
+  run_usual_nights(32, 32)
+}
+
 type Cut = failed_call | killed | power_lost(Int)
 
 // A night makes fewer calls to the disk than this.
