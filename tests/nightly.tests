@@ -246,8 +246,24 @@ fn Cases.on(self, day: Int) -> Scorecard {
 
 type Finished = Int where 0 <= it <= 33
 type DiskCall = Int where 0 <= it <= 60
-data Run { night: Night, cases: Cases, failing_call: DiskCall? }
+type OldFiles = days | windows
+data Run { removed_first: OldFiles?, night: Night, cases: Cases, failing_call: DiskCall? }
 type Runs = List<Run> where it.size <= 12
+
+// Removes files that README.md says later nights don't need.
+fn OldFiles.remove(self, finished: Int) {
+  (kind, last) = match self {
+    :days => ("day", finished - 30)
+    :windows => ("window", finished - 1)
+  }
+
+  for day in 1..=last { _ = Fs.files.swap_remove("{kind}-{day}.json") }
+}
+
+fn has_files_for(day: Int) -> Bool {
+  (day <= 1 or io.exists("window-{day - 1}.json"))
+    and (day <= 30 or io.exists("day-{day - 30}.json"))
+}
 
 test "every window holds its last 30 days as first saved, however nights are repeated or fail" (
   start: Finished,
@@ -256,10 +272,16 @@ test "every window holds its last 30 days as first saved, however nights are rep
   set_time_limit(120s)
   var days = run_first_nights(start), finished: Int = start
   for run in runs {
+    if run.removed_first is some(files) { files.remove(finished) }
     day = max(1, finished + run.night.ahead)
     today = run.cases.on(day)
     before = saved_files()
-    may_run = day <= finished + 1 and (day > days.size or days[day - 1] == today)
+
+    // A day that was saved has to be the same, and a file of its night has to show that.
+    is_on_file = io.exists("day-{day}.json") or io.exists("window-{day}.json")
+    may_run = day <= finished + 1
+      and has_files_for(day)
+      and (day > days.size or (days[day - 1] == today and is_on_file))
 
     if run.failing_call is some(call) { Fs.failing_calls = [call] }
     window = try_night(day, today)
