@@ -50,6 +50,13 @@ DayIsFinal is Shown {
 
 fn read(file: Path) -> Scorecard { json.decode<Scorecard>(io.read(file)) }
 
+// Whether this night, or a later one, has saved its window.
+fn has_reached(day: Int) -> Bool {
+  io.list_names(".").any(
+    name => name.strip_prefix("window-")?.strip_suffix(".json")?.to_int() is some(n) and n >= day
+  )
+}
+
 // Days are numbered from 1.
 fn nightly(day: Int, today: Scorecard) -> Scorecard {
   // Runs take turns. One that returns, fails or is killed lets the next in.
@@ -61,6 +68,11 @@ fn nightly(day: Int, today: Scorecard) -> Scorecard {
   var window = copy today
   if day > 1 { window.merge(read("window-{day - 1}.json")) }
   if day > 30 { window.take_out(read("day-{day - 30}.json")) }
+
+  // If the day's file has been removed, only its window can show that these cases are the same.
+  if not is_saved and has_reached(day) and read("window-{day}.json") != window {
+    fail DayIsFinal { day }
+  }
 
   // The day is saved first, so that no window holds a day that could still change.
   io.save("day-{day}.json", json.encode(today))
@@ -75,7 +87,7 @@ fn nightly(day: Int, today: Scorecard) -> Scorecard {
 - If its day was saved and you no longer have just those cases, finish it from that file, with `nightly(day, read("day-{day}.json"))`. Cases that the file lacks go in the next night's scorecard.
 - A night that's run too early fails, and doesn't make its day final.
 
-Once a night has succeeded, later nights need only its window and the last 30 days' files. Run a night with an empty scorecard for a day with no cases.
+Once a night has succeeded, later nights need only its window and the last 30 days' files. An old night is still refused with other cases after its day's file is removed, and with any cases once its window is gone too. Run a night with an empty scorecard for a day with no cases.
 
 In the same way, `later.take_out(earlier)` leaves what a server counted between two of its saved totals.
 
@@ -140,7 +152,7 @@ The proofs compare a scorecard with the list of cases that it stands for: those 
 The tests also compare every report with one that's worked out from a kept list of cases, and take a scorecard with a million edges through saving, merging, coarsening, taking out and every report. Another counts 400,000 overconfident predictions with the finest crowded edges, and compares the floor with their best threshold. Those in tests/ are run again from a program that has added the package.
 - `pairs()` counts a pair as won just when an edge puts its positive case above its negative one. The proofs say that its counts bound the true ones.
 - The saved format stays the same from one version to the next.
-- The nightly step above, with its files, and its rule that a saved day is final. Random histories repeat nights and make disk calls fail, and each window is compared with one that's rebuilt from its days as they were first saved. One night is killed, loses power or meets a disk error at each point in turn. Simulations overlap runs in many orders, with and without faults.
+- The nightly step above, with its files, and its rule that a saved day is final. Random histories repeat nights, remove old files and make disk calls fail, and each window is compared with one that's rebuilt from its days as they were first saved. One night is killed, loses power or meets a disk error at each point in turn. Simulations overlap runs in many orders, with and without faults.
 - The words of each error's message.
 - Dividing i by `steps`, or a whole number by a power of ten, gives the float that you'd type, such as 0.3 or 0.9993.
 - `in_groups` finishes at once for the largest n.

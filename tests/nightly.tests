@@ -17,6 +17,13 @@ DayIsFinal is Shown {
 
 fn read(file: Path) -> Scorecard { json.decode<Scorecard>(io.read(file)) }
 
+// Whether this night, or a later one, has saved its window.
+fn has_reached(day: Int) -> Bool {
+  io.list_names(".").any(
+    name => name.strip_prefix("window-")?.strip_suffix(".json")?.to_int() is some(n) and n >= day
+  )
+}
+
 // Days are numbered from 1.
 fn nightly(day: Int, today: Scorecard) -> Scorecard {
   // Runs take turns. One that returns, fails or is killed lets the next in.
@@ -28,6 +35,11 @@ fn nightly(day: Int, today: Scorecard) -> Scorecard {
   var window = copy today
   if day > 1 { window.merge(read("window-{day - 1}.json")) }
   if day > 30 { window.take_out(read("day-{day - 30}.json")) }
+
+  // If the day's file has been removed, only its window can show that these cases are the same.
+  if not is_saved and has_reached(day) and read("window-{day}.json") != window {
+    fail DayIsFinal { day }
+  }
 
   // The day is saved first, so that no window holds a day that could still change.
   io.save("day-{day}.json", json.encode(today))
@@ -77,7 +89,7 @@ fn saved_files() -> Map<Text, List<u8>> {
 test "an earlier night is refused with any other scorecard, and later windows are right" {
   run_usual_nights(1, 2)
   before = saved_files()
-  for other in [late_day(), late_day(0.35), card_with(10, [0.96], [0.05])] {
+  for other in [late_day(), late_day(0.35), card_with(10, [0.96], [0.05]), Scorecard(10)] {
     expect is_refused_as_final(1, other)
     expect saved_files() == before
   }
@@ -163,6 +175,15 @@ test "a day whose file was removed can't come back with other cases" {
   expect try_night(31, usual_day()) is none
   expect saved_files() == before
   run_usual_nights(32, 32)
+}
+
+test "a day whose file was removed can be saved again with the same cases" {
+  run_usual_nights(1, 10)
+  before = saved_files()
+  io.remove("day-5.json")
+  expect is_refused_as_final(5, late_day())
+  run_usual_nights(5, 5)
+  expect saved_files() == before
 }
 
 type Cut = failed_call | killed | power_lost(Int)
