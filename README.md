@@ -89,6 +89,8 @@ fn nightly(day: Int, today: Scorecard) -> Scorecard {
 
 Once a night has succeeded, later nights need only its window and the last 30 days' files. An old night is still refused with other cases after its day's file is removed, and with any cases once its window is gone too. Run a night with an empty scorecard for a day with no cases.
 
+The step trusts the last window, so one that's already wrong stays wrong. If a day's file was ever replaced with other cases, merge the last 30 days' files, and save the result over the last window.
+
 In the same way, `later.take_out(earlier)` leaves what a server counted between two of its saved totals.
 
 ## Calls

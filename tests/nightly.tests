@@ -242,6 +242,35 @@ fn try_night(day: Int, today: Scorecard) -> Scorecard? {
   nightly(day, today) catch _ { none }
 }
 
+test "the step carries on from just the last window and the last 30 days, with no lock file" {
+  var days = List.filled_by(40, i => cases_on(i + 1))
+  for day in 11..=40 { io.save("day-{day}.json", json.encode(days[day - 1])) }
+  io.save("window-40.json", json.encode(window_of(days, 40)))
+
+  expect is_refused_as_final(40, late_day())
+  for day in 41..=75 {
+    days.push(cases_on(day))
+    expect nightly(day, cases_on(day)) == window_of(days, day)
+    io.remove("day-{day - 30}.json")
+    io.remove("window-{day - 1}.json")
+  }
+}
+
+test "a window that's wrong is mended by rebuilding it from its days' files" {
+  var days = run_first_nights(40)
+  days[19] = late_day()
+  io.save("day-20.json", json.encode(days[19]))
+
+  var rebuilt = Scorecard(10)
+  for day in 11..=40 { rebuilt.merge(read("day-{day}.json")) }
+  io.save("window-40.json", json.encode(rebuilt))
+
+  for day in 41..=55 {
+    days.push(cases_on(day))
+    expect nightly(day, cases_on(day)) == window_of(days, day)
+  }
+}
+
 // Which night to run, when some have been finished.
 table Night | ahead: Int {
   just_left | -30
