@@ -91,7 +91,7 @@ Once a night has succeeded, later nights need only its window and the last 30 da
 
 The step trusts the last window, so one that's already wrong stays wrong. If a day's file was ever replaced with other cases, merge the last 30 days' files, and save the result over the last window.
 
-In the same way, `later.take_out(earlier)` leaves what a server counted between two of its saved totals.
+In the same way, `later.take_out(earlier)` leaves what a server counted between two of its saved totals. **Both totals must come from one unbroken count.** A server that restarts should read its last saved total back, and go on from there. If it starts from zero instead, that's a new count, so never take an older total out of it. Two totals can't always show a restart, so `take_out` may succeed and leave too few cases.
 
 ## Calls
 A case is *flagged* when `probability >= threshold`. Every scorecard has the edges 0, 1 and infinity, so its thresholds run from flagging everything to flagging nothing. A bin runs from one edge up to, but not including, the next, so predictions of exactly 1 have their own.

@@ -114,6 +114,23 @@ fn day_number(day: Int) -> Scorecard {
   card
 }
 
+test "a restart from zero may not show in two totals, so a server has to go on from its last" {
+  saved = json.encode(card_with(10, [0.95], []))
+  earlier = json.decode<Scorecard>(saved)
+
+  var from_zero = Scorecard(10), resumed = json.decode<Scorecard>(saved)
+  for probability in [0.94, 0.96] {
+    from_zero.add(probability, true)
+    resumed.add(probability, true)
+  }
+
+  from_zero.take_out(earlier)
+  expect from_zero.positives == 1
+
+  resumed.take_out(earlier)
+  expect resumed == card_with(10, [0.94, 0.96], [])
+}
+
 test "a 30-day window is still exact after 1,000 nights" {
   var running = Scorecard.with_crowded_edges(digits: 2, places: 9), rebuilt = copy running
   for day in 1..=1000 {
