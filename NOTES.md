@@ -1,8 +1,5 @@
 # Notes
 
-## Open question
-Is it right that taking out has a third refusal? The ticket names two: other edges, and too few cases. But a scorecard that was never merged in can pass both and leave predictions that no cases could have had. Taking a positive at 0.91 out of one at 0.95 would leave 0.04 in a bin with no cases. That would break rules 7 and 8, so it's refused with an error of its own. It never happens when the cases are really there.
-
 ## Rules that must always hold
 1. Every case that I add is counted once, in the bin that its probability belongs to, until I take it out. A call that's refused changes nothing.
 2. Merging scorecards gives me what one scorecard would have, had it seen all of their cases.
@@ -18,6 +15,7 @@ Is it right that taking out has a third refusal? The ticket names two: other edg
 12. Merging a scorecard in and later taking it out always works, and leaves just what I'd have had if I'd never merged it, however many nights I do this. The one that I take out is unchanged.
 13. Every window that README.md's nightly step gives me holds just its last 30 days, each once and as first saved, however nights are repeated, overlapped or cut short.
 14. A night that's refused leaves every saved scorecard as it was.
+15. Taking out is refused if it would leave predictions that no cases could have had, as taking a positive at 0.91 out of one at 0.95 would. That never happens when the cases are really there.
 
 ## Other rules
 - A prediction that equals the threshold is flagged, at 0 and at 1 too.
