@@ -35,3 +35,4 @@
 - A bin can hold only one number if no probability, as an F64, lies between its edges. The cost floor splits any other bin, even if the sum of its predictions shows that they were all the same.
 - If several reasons to refuse taking out apply, in any bins, the error is about the edges, or else about too few cases. It's about the predictions only if neither applies.
 - A scorecard doesn't remember what was merged into it. One that was never merged, or was already taken out, can be taken out if the counts and predictions that it leaves are plausible. The reports may then be wrong, and taking out one that really was merged may be refused.
+- The nightly step knows which nights have run by the files named window-N.json in its folder. So removing both of the latest night's files undoes that night, and it can then be run with other cases.

@@ -180,10 +180,18 @@ test "a day whose file was removed can't come back with other cases" {
 test "a day whose file was removed can be saved again with the same cases" {
   run_usual_nights(1, 10)
   before = saved_files()
-  io.remove("day-5.json")
-  expect is_refused_as_final(5, late_day())
-  run_usual_nights(5, 5)
+  day = each(5, 10)
+  io.remove("day-{day}.json")
+  expect is_refused_as_final(day, late_day())
+  run_usual_nights(day, day)
   expect saved_files() == before
+}
+
+test "removing both of the latest night's files undoes it" {
+  run_usual_nights(1, 10)
+  io.remove("day-10.json")
+  io.remove("window-10.json")
+  expect totals(nightly(10, late_day())) == (11, 10)
 }
 
 type Cut = failed_call | killed | power_lost(Int)
