@@ -111,7 +111,7 @@ A case is *flagged* when `probability >= threshold`. Every scorecard has the edg
 | `total()`, `positives`, `negatives` | Say how many cases there are. `add`, `merge` and `combined_with` fail rather than pass 2^63 - 1. |
 | `confusions()` | Returns a table for each edge, with its `threshold`, its four counts, `precision()`, `recall()` and `cost(prices)`. |
 | `confusion_at(threshold)` | Returns one of those tables, or none if the threshold isn't an edge. |
-| `cheapest(prices)` | Returns the table with the lowest cost. Prices are whole numbers from 0 up, in any unit. |
+| `cheapest(prices)` | Returns the table with the lowest cost. Its threshold is infinity if it's cheapest to flag nothing, since 1 still flags predictions of exactly 1. Prices are whole numbers from 0 up, in any unit. |
 | `cost_floor(prices)` | Returns the least `cost` that any threshold could have had, if the cases in each bin fell in the luckiest order. If that's less than `cheapest` costs, `bin` has the `low` and `high` edges of the bin where it's reached, or of the highest if bins tie. Otherwise `bin` is none, and the recommendation can't be beaten. |
 | `calibration()` | Returns a row for each bin, with its `count`, the mean `predicted` rate and the `observed` one. |
 | `ranking_score()` | Returns `low` and `high` bounds on how often a positive case outscores a negative one. They're Decimals with 12 places, rounded outward, and more edges bring them closer. `score.low * 100` is an exact percentage. |
