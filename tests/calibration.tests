@@ -51,3 +51,12 @@ test "the predicted rate stays in its bin, at either end and however narrow the 
     and low <= predicted < high
     and (predicted - probability).abs() <= 5e-19
 }
+
+test "a prediction that's too small to keep is reported at its bin's edge, and counted exactly" {
+  var card = Scorecard.with_edges([1e-30, 1e-20])
+  card.add(5e-21, true)
+  expect card.calibration()[1]
+    == Calibration { low: 1e-30, high: 1e-20, count: 1, predicted: 1e-30, observed: 1.0 }
+  expect card.confusion_at(1e-30)?.true_positives == 1
+  expect card.confusion_at(1e-20)?.false_negatives == 1
+}

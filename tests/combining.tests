@@ -1,7 +1,8 @@
 import json
-import scorecard { Case, Confusion, Scorecard }
+import scorecard { BinEdges, Bounds, Case, Confusion, CostFloor, Pairs, Prices, Scorecard }
 import ./samples {
-  Sample, add_many, card_with, fine_card, started_with, thresholds, with_overconfident_cases,
+  Sample, add_many, card_with, example_card, fine_card, started_with, thresholds,
+  with_overconfident_cases,
 }
 
 fn older_card() -> Scorecard { card_with(4, positives: [0.8], negatives: [0.3]) }
@@ -47,6 +48,18 @@ test "an older scorecard keeps all its edges if the other has them, and still me
 
   both.merge(older_card())
   expect both == with_overconfident_cases(card_with(4, [0.8, 0.8], [0.3, 0.3]))
+}
+
+test "a scorecard that's combined with itself has each case twice" {
+  grouped = example_card().in_groups(2)
+  both = grouped.combined_with(grouped)
+  prices = Prices { false_positive: 5, false_negative: 1 }
+  expect thresholds(both) == [0.0, 0.36, 1.0, F64.infinity()]
+  expect (both.positives, both.negatives) == (6, 6)
+  expect both.cheapest(prices).cost(prices) == 6
+  expect both.cost_floor(prices) == CostFloor { cost: 2, bin: BinEdges { low: 0.36, high: 1.0 } }
+  expect both.pairs() == Pairs { all: 36, won: 16, undecided: 16 }
+  expect both.ranking_score() == Bounds { low: 0.444_444_444_444, high: 0.888_888_888_889 }
 }
 
 test "either order saves as the same text, even if one was read with an edge of -0.0" {

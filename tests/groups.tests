@@ -1,6 +1,8 @@
 import json
-import scorecard { Case, Scorecard, TooFewGroups }
-import ./samples { Sample, add_many, card_with, counts, fine_card, started_with, thresholds }
+import scorecard { BinEdges, Bounds, Case, CostFloor, Pairs, Prices, Scorecard, TooFewGroups }
+import ./samples {
+  Sample, add_many, card_with, counts, example_card, fine_card, started_with, thresholds,
+}
 
 const infinity = F64.infinity()
 
@@ -33,6 +35,17 @@ test "eight cases make four equal groups, or three that are nearly equal" {
   expect thresholds(fine.in_groups(3)) == [0.0, 0.4, 0.9993, 1.0, infinity]
   expect counts(fine.in_groups(3)) == [3, 3, 2, 0]
   expect fine == fine_card()
+}
+
+test "a grouped scorecard's reports go by its own edges" {
+  card = example_card().in_groups(2)
+  prices = Prices { false_positive: 5, false_negative: 1 }
+  expect thresholds(card) == [0.0, 0.36, 1.0, infinity]
+  expect card.confusions().map(row => row.cost(prices)) == [15, 6, 3, 3]
+  expect card.cheapest(prices).threshold == infinity
+  expect card.cost_floor(prices) == CostFloor { cost: 1, bin: BinEdges { low: 0.36, high: 1.0 } }
+  expect card.pairs() == Pairs { all: 9, won: 4, undecided: 4 }
+  expect card.ranking_score() == Bounds { low: 0.444_444_444_444, high: 0.888_888_888_889 }
 }
 
 test "one group, or no cases, leaves only 0, 1 and infinity" {

@@ -1,7 +1,7 @@
 // README.md's nightly step for a 30-day window.
 import io
 import json
-import scorecard { Scorecard }
+import scorecard { Prices, Scorecard }
 import sim
 import system { FakeDisk }
 import tasks
@@ -164,6 +164,29 @@ test "a night that's run too early doesn't make its day final" {
   expect totals(nightly(3, late_day())) == (4, 3)
 }
 
+test "days with no cases empty the window, once the last day that had any has left it" {
+  prices = Prices { false_positive: 5, false_negative: 1 }
+  run_usual_nights(1, 1)
+  for day in 2..=29 { _ = nightly(day, Scorecard(10)) }
+
+  window = nightly(30, Scorecard(10))
+  best = window.cheapest(prices)
+  expect totals(window) == (1, 1)
+  expect (best.threshold, best.cost(prices)) == (0.9, 0)
+
+  emptied = nightly(31, Scorecard(10))
+  expect emptied == Scorecard(10) and emptied.ranking_score() is none
+  expect emptied.cheapest(prices).threshold == F64.infinity()
+}
+
+test "a night with other edges saves nothing, and can be run again with the right ones" {
+  run_usual_nights(1, 1)
+  before = saved_files()
+  expect nightly(2, card_with(20, [0.95], [0.05])) fails scorecard.CountError(:different_edges)
+  expect saved_files() == before
+  run_usual_nights(2, 2)
+}
+
 test "a day whose file was removed can't come back with other cases" {
   run_usual_nights(1, 31)
   io.remove("day-1.json")
@@ -230,6 +253,18 @@ test "a night whose day was saved can be finished from that day's file" {
   expect is_refused_as_final(10, usual_day())
   expect totals(nightly(10, read("day-10.json"))) == (11, 10)
   expect totals(nightly(11, usual_day())) == (12, 11)
+}
+
+test "a night fails while the oldest day's file is damaged, and runs once it's put back" {
+  run_usual_nights(1, 30)
+  whole = io.read("day-1.json")
+  io.save("day-1.json", whole[..100])
+  before = saved_files()
+  expect nightly(31, usual_day()) fails json.Error(_)
+  expect saved_files() == before
+
+  io.save("day-1.json", whole)
+  run_usual_nights(31, 31)
 }
 
 // What a window should hold, rebuilt from each day as it was first saved.

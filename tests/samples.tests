@@ -93,6 +93,14 @@ pub fn fine_card() -> Scorecard {
   with_overconfident_cases(Scorecard.with_crowded_edges(digits: 1, places: 6))
 }
 
+// The six cases of README.md's first example, with its edges.
+pub fn example_card() -> Scorecard {
+  var card = Scorecard.with_crowded_edges(digits: 2, places: 9)
+  for probability in [0.95, 0.72, 0.35] { card.add(probability, true) }
+  for probability in [0.05, 0.31, 0.64] { card.add(probability, false) }
+  card
+}
+
 // Returns what a threshold's mistakes cost, case by case.
 pub fn bill(cases: [Case], threshold: F64, prices: Prices) -> i128 {
   var total: i128 = 0

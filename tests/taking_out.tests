@@ -1,6 +1,6 @@
 import json
 import scorecard { Calibration, Case, Confusion, Prices, Scorecard, TakeOutError }
-import ./samples { Prediction, Sample, card_with, started_with }
+import ./samples { Prediction, Sample, card_with, example_card, started_with, thresholds }
 
 fn monday() -> Scorecard {
   card_with(10, positives: [0.95, 0.35], negatives: [0.05, 0.64])
@@ -78,6 +78,16 @@ test "other edges are refused, whether or not there are enough cases" {
 
   expect card.take_out(other) fails :different_edges
   expect card == monday()
+}
+
+test "cases can be taken out of a grouped scorecard once they're coarsened to its edges" {
+  var grouped = example_card().in_groups(2)
+  expect grouped.take_out(example_card()) fails :different_edges
+  expect grouped == example_card().in_groups(2)
+
+  grouped.take_out(example_card().coarsened_to([0.36]))
+  expect grouped.total() == 0
+  expect thresholds(grouped) == [0.0, 0.36, 1.0, F64.infinity()]
 }
 
 test "equal edges are enough, however they were made" {
