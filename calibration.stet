@@ -1,28 +1,6 @@
 // How the predictions in each bin compare with what happened.
 part of scorecard
 
-// Predictions are added up as whole numbers of ticks. A sum of floats would drift over a long
-// stream, and would depend on the order in which scorecards were merged.
-const ticks_in_one = 1 << 62
-
-fn ticks(probability: Probability) -> Int {
-  claim 0 <= result <= ticks_in_one
-  claim (F64(result) / ticks_in_one - probability).abs() <= 5e-16 * probability + 3e-19
-
-  (probability * ticks_in_one).to_int(0, ticks_in_one) else never
-}
-
-// Whether a bin's sum is from what its cases would give if they were all as low as it allows, to
-// what they'd give if they were all as high.
-spec fn Bin.fits_between(self, low: F64, high: F64) -> Bool {
-  opaque
-
-  count = @positives + @negatives
-  0.0 <= low <= 1.0
-    and low < high
-    and count * ticks(low) <= @predicted_ticks <= count * ticks(highest_below(high))
-}
-
 // The cases with `low <= probability < high`. Both rates are none if there aren't any.
 pub data Calibration {
   low: F64,
@@ -112,8 +90,4 @@ spec fn is_nearest_in_bin(rate: F64, target: F64, low: F64, high: F64) -> Bool {
   } else {
     rate == high.nextafter(0.0)
   }
-}
-
-spec fn ticks_between(cases: [Case], low: F64, high: F64) -> Int {
-  cases.sum(case => if low <= case.probability < high { ticks(case.probability) } else { 0 })
 }

@@ -10,6 +10,7 @@ must only panic explicitly
 import json { Json }
 import ./edges { highest_below }
 
+part bin
 part calibration
 part coarsening
 part confusion
@@ -44,22 +45,6 @@ pub CountError is Shown {
   }
 }
 
-pub type Count = Int where it >= 0
-
-type Bin { positives: Count, negatives: Count, predicted_ticks: i128 }
-  claim 0 <= @predicted_ticks <= (@positives + @negatives) * ticks_in_one,
-    "the predictions must average between 0 and 1"
-
-fn Bin.plus(self, other: Bin) -> Bin {
-  require @positives + @negatives + other.positives + other.negatives <= Int.max_value()
-
-  Bin {
-    positives: @positives + other.positives,
-    negatives: @negatives + other.negatives,
-    predicted_ticks: @predicted_ticks + other.predicted_ticks,
-  }
-}
-
 pub type Scorecard {
   edges: Edges,
   bins: List<Bin>,
@@ -76,12 +61,10 @@ pub type Scorecard {
 
 // Every field is part of its value, so users may compare two.
 Scorecard is Equal
-Bin is Equal
 
 // A scorecard can be saved, or sent to be merged elsewhere. One that's read is tested against the
 // claims above. Its field names are the format, so renaming one would orphan what users have saved.
 pub Scorecard is Json
-pub Bin is Json
 
 // Returns an empty scorecard with the edges 0, 1 / steps, 2 / steps and so on up to 1.
 pub fn Scorecard.new(steps: Int) -> Scorecard {
@@ -207,6 +190,13 @@ pub fn Scorecard.merge(edit self, other: Scorecard) fails CountError {
   }
 }
 
+// Whether all three have the same edges, and each bin holds just what the other two do together.
+pub spec fn Scorecard.is_sum_of(self, a: Scorecard, b: Scorecard) -> Bool {
+  @edges == a.edges
+    and @edges == b.edges
+    and every i, bin in @bins { bin.is_sum_of(a.bins[i], b.bins[i]) }
+}
+
 // A scorecard that's saved reads back exactly as it was.
 pub proof fn reads_back(card: Scorecard) {
   claim identical(json.try_decode<Scorecard>(json.encode(card)), some(card))
@@ -242,16 +232,6 @@ pub spec fn are_chosen_edges(thresholds: [F64], chosen: [F64]) -> Bool {
 // Whether each bin holds just what these cases would put in it.
 pub spec fn Scorecard.summarizes(self, cases: [Case]) -> Bool {
   every i, bin in @bins { bin.holds(cases, @edges.at(i), @edges.at(i + 1)) }
-}
-
-spec fn Bin.holds(self, cases: [Case], low: F64, high: F64) -> Bool {
-  @positives == count_between(cases, true, low, high)
-    and @negatives == count_between(cases, false, low, high)
-    and @predicted_ticks == ticks_between(cases, low, high)
-}
-
-spec fn count_between(cases: [Case], is_positive: Bool, low: F64, high: F64) -> Int {
-  cases.count(case => case.is_positive == is_positive and low <= case.probability < high)
 }
 
 spec fn count_below(cases: [Case], is_positive: Bool, threshold: F64) -> Int {

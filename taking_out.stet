@@ -18,7 +18,7 @@ pub fn Scorecard.take_out(edit self, other: Scorecard) fails TakeOutError {
   claim succeeds
     == (old @edges == other.edges
       and (old self).has_enough_for(other)
-      and (old self).is_plausible_without(other))
+      and (old self).fits_without(other))
   claim if fails {
     if old @edges != other.edges {
       fails :different_edges
@@ -55,13 +55,14 @@ pub fn Scorecard.take_out(edit self, other: Scorecard) fails TakeOutError {
   var all_fit = true
   for i, bin in @bins {
     invariant every j in 0..i { @bins[j].has_as_many_as(other.bins[j]) }
-    invariant all_fit == every j in 0..i { @leaves_plausible(j, other.bins[j]) }
+    invariant all_fit == every j in 0..i { @bin_fits_without(j, other.bins[j]) }
 
     if not bin.has_as_many_as(other.bins[i]) { fail :too_few_cases }
 
     // The last bin holds only 1, so any of its cases is as good as another.
+    proof if i == @bins.size - 1 { last_bin_always_fits(self, other) }
     high = @edges.starts.get(i + 1) else continue
-    if not bin.fits_without(other.bins[i], @edges.starts[i], high) { all_fit = false }
+    if not bin.fast_fits_without(other.bins[i], @edges.starts[i], high) { all_fit = false }
   }
 
   if not all_fit { fail :different_predictions }
@@ -79,42 +80,6 @@ pub fn Scorecard.take_out(edit self, other: Scorecard) fails TakeOutError {
   @negatives -= other.negatives
 }
 
-fn Bin.has_as_many_as(self, other: Bin) -> Bool {
-  @positives >= other.positives and @negatives >= other.negatives
-}
-
-// A bin's highest probability is within this many ticks of its upper edge. It's really within 512,
-// but the proof needs room for rounding.
-const edge_margin = 4096
-
-// Whether the predictions that would be left could all be from `low` up to `high`.
-fn Bin.fits_without(self, other: Bin, low: Probability, high: Probability) -> Bool {
-  proved require @positives + @negatives <= Int.max_value()
-  proved require @has_as_many_as(other), low < high
-  claim result == @is_plausible_without(other, low, high)
-
-  proof floats_are_close(high)
-  count = i128(@positives - other.positives + (@negatives - other.negatives))
-  left = @predicted_ticks - other.predicted_ticks
-  if left < count * ticks(low) { return false }
-
-  // Finding the last float below `high` is slow, and only matters if the mean is near that edge.
-  left <= count * (ticks(high) - edge_margin) or left <= count * ticks(highest_below(high))
-}
-
-fn Bin.minus(self, other: Bin) -> Bin {
-  proved require @has_as_many_as(other)
-  proved require 0
-    <= @predicted_ticks - other.predicted_ticks
-    <= (@positives - other.positives + @negatives - other.negatives) * ticks_in_one
-
-  Bin {
-    positives: @positives - other.positives,
-    negatives: @negatives - other.negatives,
-    predicted_ticks: @predicted_ticks - other.predicted_ticks,
-  }
-}
-
 // Whether each bin has at least the other's positives, and at least its negatives.
 pub spec fn Scorecard.has_enough_for(self, other: Scorecard) -> Bool {
   @bins.size == other.bins.size and every i, bin in @bins {
@@ -122,28 +87,13 @@ pub spec fn Scorecard.has_enough_for(self, other: Scorecard) -> Bool {
   }
 }
 
-// Whether each bin would be left with predictions that average between its edges.
-pub spec fn Scorecard.is_plausible_without(self, other: Scorecard) -> Bool {
-  @bins.size == other.bins.size and every i in 0..@bins.size { @leaves_plausible(i, other.bins[i]) }
+// Whether each bin would still fit between its edges, once the other's cases were taken out.
+pub spec fn Scorecard.fits_without(self, other: Scorecard) -> Bool {
+  @bins.size == other.bins.size and every i in 0..@bins.size { @bin_fits_without(i, other.bins[i]) }
 }
 
-spec fn Scorecard.leaves_plausible(self, index: Int, taken: Bin) -> Bool {
+spec fn Scorecard.bin_fits_without(self, index: Int, taken: Bin) -> Bool {
   require 0 <= index < @bins.size
 
-  @bins[index].is_plausible_without(taken, @edges.at(index), @edges.at(index + 1))
-}
-
-spec fn Bin.is_plausible_without(self, other: Bin, low: F64, high: F64) -> Bool {
-  count = @positives + @negatives - other.positives - other.negatives
-  left = @predicted_ticks - other.predicted_ticks
-  0.0 <= low <= 1.0
-    and low < high
-    and count * ticks(low) <= left <= count * ticks(highest_below(high))
-}
-
-// Whether all three have the same edges, and each bin holds just what the other two do together.
-pub spec fn Scorecard.is_sum_of(self, a: Scorecard, b: Scorecard) -> Bool {
-  @edges == a.edges
-    and @edges == b.edges
-    and every i, bin in @bins { bin.is_sum_of(a.bins[i], b.bins[i]) }
+  @bins[index].fits_without(taken, @edges.at(index), @edges.at(index + 1))
 }

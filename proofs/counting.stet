@@ -66,12 +66,6 @@ proof fn every_table_is_exact(card: Scorecard, cases: [Case], rows: [Confusion])
   claim every i, row in rows { row.is_exact_for(cases) } by { table_is_exact(card, cases, i, row) }
 }
 
-spec fn Bin.is_sum_of(self, a: Bin, b: Bin) -> Bool {
-  @positives == a.positives + b.positives
-    and @negatives == a.negatives + b.negatives
-    and @predicted_ticks == a.predicted_ticks + b.predicted_ticks
-}
-
 proof fn summaries_add(a: Scorecard, b: Scorecard, both: Scorecard, ours: [Case], theirs: [Case]) {
   require a.summarizes(ours), b.summarizes(theirs)
   require a.edges == b.edges, identical(both.edges, a.edges)

@@ -18,8 +18,13 @@ proof fn floats_are_close(edge: Probability) {
   }
 }
 
+proof fn last_bin_always_fits(card: Scorecard, taken: Scorecard) {
+  require card.edges == taken.edges
+  claim card.bin_fits_without(card.bins.size - 1, taken.bins[card.bins.size - 1])
+}
+
 proof fn differences_fit(both: Scorecard, taken: Scorecard, left: [Bin]) {
-  require both.is_plausible_without(taken), left.size == both.bins.size
+  require both.fits_without(taken), left.size == both.bins.size
   require every i, bin in both.bins { bin.is_sum_of(left[i], taken.bins[i]) }
   claim every i, bin in left { bin.fits_between(both.edges.at(i), both.edges.at(i + 1)) }
   claim left.sum(bin => bin.positives) == both.positives - taken.positives
@@ -70,9 +75,9 @@ proof fn the_rest_is_held(
   claim both.holds_besides(taken, before + after, low, high)
 }
 
-proof fn real_rest_is_plausible(both: Bin, taken: Bin, rest: [Case], low: F64, high: F64) {
+proof fn real_rest_fits(both: Bin, taken: Bin, rest: [Case], low: F64, high: F64) {
   require both.holds_besides(taken, rest, low, high), 0.0 <= low <= 1.0, low < high
-  claim both.is_plausible_without(taken, low, high)
+  claim both.fits_without(taken, low, high)
 
   real_cases_fit(rest, low, high)
 }
@@ -87,7 +92,7 @@ proof fn summaries_subtract(
 ) {
   require both.summarizes(before + theirs + after), taken.summarizes(theirs)
   require both.edges == taken.edges, identical(left.edges, both.edges)
-  claim both.has_enough_for(taken) and both.is_plausible_without(taken)
+  claim both.has_enough_for(taken) and both.fits_without(taken)
   claim if both.is_sum_of(left, taken) { left.summarizes(before + after) }
 
   prove every i, bin in taken.bins {
@@ -117,22 +122,16 @@ proof fn summaries_subtract(
     )
   }
 
-  prove every i, bin in taken.bins { both.leaves_plausible(i, bin) } by {
-    real_rest_is_plausible(
-      both.bins[i],
-      bin,
-      before + after,
-      both.edges.at(i),
-      both.edges.at(i + 1),
-    )
+  prove every i, bin in taken.bins { both.bin_fits_without(i, bin) } by {
+    real_rest_fits(both.bins[i], bin, before + after, both.edges.at(i), both.edges.at(i + 1))
   }
 }
 
 pub proof fn a_part_can_be_taken_out(both: Scorecard, rest: Scorecard, taken: Scorecard) {
   require both.is_sum_of(rest, taken)
-  claim both.has_enough_for(taken) and both.is_plausible_without(taken)
+  claim both.has_enough_for(taken) and both.fits_without(taken)
 
-  prove every i, bin in taken.bins { both.leaves_plausible(i, bin) } by {
+  prove every i, bin in taken.bins { both.bin_fits_without(i, bin) } by {
     equal_edges_fit_the_same(
       rest.bins[i],
       rest.edges.at(i),
