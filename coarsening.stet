@@ -13,7 +13,7 @@ pub fn Scorecard.coarsened_to(self, chosen: [F64]) -> Scorecard fails EdgeError 
   claim if succeeds { are_chosen_edges(result.thresholds(), chosen) }
   claim if succeeds { result.has_the_cases_of(self) }
 
-  @joined(@edges.only(chosen))
+  @joined(@edges.keeping_listed(chosen))
 }
 
 pub data TooFewGroups {}
@@ -43,7 +43,7 @@ pub fn Scorecard.in_groups(self, groups: Int) -> Scorecard fails TooFewGroups {
   }
 
   if groups < 1 { fail TooFewGroups {} }
-  @joined(@edges.keeping(@group_ends(groups)))
+  @joined(@edges.keeping_marked(@group_ends(groups)))
 }
 
 // Marks the edges that end a group. It goes through the edges and not the groups, of which there

@@ -8,7 +8,7 @@ pub module
 must only panic explicitly
 
 import json { Json }
-import ./edges { highest_below }
+import ./edges { Edges, highest_below }
 
 part bin
 part calibration
@@ -24,8 +24,6 @@ part proofs/groups
 part proofs/joining
 part proofs/pairs
 part proofs/subtracting
-
-pub type Edges = edges.Edges
 
 pub type Probability = edges.Probability
 pub type EdgeError = edges.EdgeError

@@ -14,8 +14,9 @@ pub NotAnEdge is Shown {
   }
 }
 
-// Returns what `Edges.of` would, so long as each of the chosen edges is one of these.
-pub fn Edges.only(self, chosen: [F64]) -> Edges fails EdgeError | NotAnEdge {
+// Returns the edges that are listed, by value, along with 0 and 1. That's what `Edges.of` would
+// return, so long as each of them is one of these.
+pub fn Edges.keeping_listed(self, chosen: [F64]) -> Edges fails EdgeError | NotAnEdge {
   claim succeeds == @can_keep(chosen)
   claim if fails EdgeError(error) {
     error.is_first_fault_in(chosen) and @includes_all(chosen[..error.index()])
@@ -47,7 +48,8 @@ pub spec fn Edges.includes_all(self, numbers: [F64]) -> Bool {
 }
 
 // Whether it names the first number that's wrong, and the only thing that's wrong with that number.
-pub spec fn NotAnEdge.is_first_fault_in(self, chosen: [F64], edges: Edges) -> Bool {
+// Users can see `NotAnEdge`, so if this were `pub` the package would have to export `Edges` too.
+internal spec fn NotAnEdge.is_first_fault_in(self, chosen: [F64], edges: Edges) -> Bool {
   0 <= @index < chosen.size
     and are_valid(chosen[..@index + 1])
     and edges.includes_all(chosen[..@index])
@@ -55,7 +57,7 @@ pub spec fn NotAnEdge.is_first_fault_in(self, chosen: [F64], edges: Edges) -> Bo
 }
 
 // Returns the edges that are marked, by position, along with 0 and 1.
-pub fn Edges.keeping(self, is_marked: [Bool]) -> Edges {
+pub fn Edges.keeping_marked(self, is_marked: [Bool]) -> Edges {
   require is_marked.size == @starts.size
   claim result.is_part_of(self)
   claim every i, edge in @starts {
@@ -88,5 +90,5 @@ pub fn Edges.shared_with(self, other: Edges) -> Edges {
     if other.includes(edge) { result.includes(edge) }
   }
 
-  @keeping(@starts.map(edge => other.has(edge)))
+  @keeping_marked(@starts.map(edge => other.has(edge)))
 }
