@@ -17,7 +17,7 @@ pub spec fn Layout.is_valid(self) -> Bool {
   match self {
     :even(steps) => steps >= 1
     :chosen(chosen) => edges.are_valid(chosen)
-    :crowded(digits, places) => 1 <= digits <= 4 and 1 <= places <= 15
+    :crowded(digits, places) => edges.can_crowd(digits, places)
   }
 }
 

@@ -87,9 +87,13 @@ pub fn Scorecard.with_edges(chosen: [F64]) -> Scorecard fails EdgeError {
 // decimal from 0 to 0.5 with at most these significant digits (1 to 4) and decimal places (1 to
 // 15), and 1 minus each of them.
 pub fn Scorecard.with_crowded_edges(digits: Int, places: Int) -> Scorecard fails CrowdingError {
-  claim succeeds == (1 <= digits <= 4 and 1 <= places <= 15)
+  claim succeeds == edges.can_crowd(digits, places)
   claim if fails {
-    if 1 <= digits <= 4 { fails :places_out_of_range } else { fails :digits_out_of_range }
+    if edges.digits_are_in_range(digits) {
+      fails :places_out_of_range
+    } else {
+      fails :digits_out_of_range
+    }
   }
 
   claim if succeeds { result.summarizes([]) and result.total() == 0 }

@@ -5,6 +5,16 @@ const most_digits = 4
 
 // With more, an F64 couldn't tell all the edges near 1 apart.
 const most_places = 15
+const most_units = 10.pow(most_places)
+
+// The claims take their limits from these functions. They repeat the 4 and the 15 on purpose, so
+// that a slip in the code's limits can't change the claims too.
+pub spec fn digits_are_in_range(digits: Int) -> Bool { 1 <= digits <= 4 }
+spec fn places_are_in_range(places: Int) -> Bool { 1 <= places <= 15 }
+
+pub spec fn can_crowd(digits: Int, places: Int) -> Bool {
+  digits_are_in_range(digits) and places_are_in_range(places)
+}
 
 pub type CrowdingError = digits_out_of_range | places_out_of_range
 
@@ -20,9 +30,13 @@ pub CrowdingError is Shown {
 // Returns every decimal from 0 to 0.5 with at most these significant digits and decimal places, and
 // 1 minus each of them.
 pub fn Edges.crowded(digits: Int, places: Int) -> Edges fails CrowdingError {
-  claim succeeds == (1 <= digits <= 4 and 1 <= places <= 15)
+  claim succeeds == can_crowd(digits, places)
   claim if fails {
-    if 1 <= digits <= 4 { fails :places_out_of_range } else { fails :digits_out_of_range }
+    if digits_are_in_range(digits) {
+      fails :places_out_of_range
+    } else {
+      fails :digits_out_of_range
+    }
   }
 
   claim if succeeds { are_crowded(result.starts, digits, places) }
@@ -59,7 +73,7 @@ pub fn Edges.crowded(digits: Int, places: Int) -> Edges fails CrowdingError {
 
 // Dividing whole numbers gives the float that a user would type, where 1.0 - 0.07 wouldn't.
 fn fraction(units: Int, one: Int) -> Probability {
-  require 0 <= units <= one, 1 <= one <= 1_000_000_000_000_000
+  require 0 <= units <= one, 1 <= one <= most_units
   claim identical(result, F64(units) / F64(one))
 
   F64(units) / F64(one)
@@ -78,14 +92,14 @@ fn Edges.sorted(take starts: List<Probability>) -> Edges {
 // Whether these are just the decimals from 0 to 0.5 with at most these significant digits and
 // places, and 1 minus each of them.
 pub spec fn are_crowded(starts: [Probability], digits: Int, places: Int) -> Bool {
-  require 1 <= digits <= 4, 1 <= places <= 15
+  require can_crowd(digits, places)
 
   (every edge in starts { is_crowded(edge, digits, places) })
     and every place in 1..=places { has_decimals(starts, place, 10.power(digits)) }
 }
 
 pub spec fn is_crowded(edge: F64, digits: Int, places: Int) -> Bool {
-  require 1 <= digits <= 4, 1 <= places <= 15
+  require can_crowd(digits, places)
 
   any place in 1..=places {
     any units in 0..10.power(digits) {
@@ -98,7 +112,7 @@ pub spec fn is_crowded(edge: F64, digits: Int, places: Int) -> Bool {
 // Whether they include each decimal up to 0.5 that has fewer than `limit` units of this place, and
 // 1 minus it.
 spec fn has_decimals(starts: [Probability], place: Int, limit: Int) -> Bool {
-  require 1 <= place <= 15
+  require places_are_in_range(place)
 
   every units in 0..limit {
     if 2 * units <= 10.power(place) {
@@ -109,7 +123,7 @@ spec fn has_decimals(starts: [Probability], place: Int, limit: Int) -> Bool {
 }
 
 spec fn decimal(units: Int, place: Int) -> F64 {
-  require 1 <= place <= 15, 0 <= units <= 10.power(place)
+  require places_are_in_range(place), 0 <= units <= 10.power(place)
 
   F64(units) / F64(10.power(place))
 }

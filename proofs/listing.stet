@@ -2,7 +2,7 @@
 part of edges
 
 proof fn decimals_remain(before: [Probability], after: [Probability], place: Int, limit: Int) {
-  require 1 <= place <= 15,
+  require places_are_in_range(place),
     has_decimals(before, place, limit),
     every edge in before { after.has(edge) }
   claim has_decimals(after, place, limit)
@@ -33,6 +33,6 @@ proof fn first_edges_are_equal(a: Edges, b: Edges, count: Int) {
 }
 
 pub proof fn just_crowded_are_included(edges: Edges, digits: Int, places: Int, number: F64) {
-  require 1 <= digits <= 4, 1 <= places <= 15, are_crowded(edges.starts, digits, places)
+  require can_crowd(digits, places), are_crowded(edges.starts, digits, places)
   claim edges.includes(number) == is_crowded(number, digits, places)
 }
