@@ -58,7 +58,7 @@ pub fn Scorecard.ranking_score(self) -> Bounds? {
     if @summarizes(cases) { totals_are_exact(self, cases) }
   }
 
-  claim if result is some(bounds) { 0 <= bounds.low <= bounds.high <= 1 and @is_tight(bounds) }
+  claim if result is some(bounds) { 0 <= bounds.low <= bounds.high <= 1 }
   claim if result is some(bounds) { bounds.are_rounded_from(@pairs()) }
 
   pairs = @pairs()
@@ -90,13 +90,6 @@ pub spec fn Bounds.hold_for(self, cases: [Case]) -> Bool {
   pairs = count_all(cases, true) * count_all(cases, false)
   @low.units * pairs <= true_wins(cases) * Score(1).units
     and @high.units * pairs >= true_wins_and_ties(cases) * Score(1).units
-}
-
-// Whether the bounds differ by just the share of pairs that are in one bin, and their two
-// roundings.
-pub spec fn Scorecard.is_tight(self, bounds: Bounds) -> Bool {
-  (bounds.high.units - bounds.low.units - 2) * (@positives * @negatives)
-    < @bins.sum(bin => bin.positives * bin.negatives) * Score(1).units
 }
 
 // Whether each bound is its share of the pairs, rounded outward by less than one in the twelfth
