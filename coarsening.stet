@@ -121,14 +121,7 @@ fn Scorecard.joined(self, take kept: Edges) -> Scorecard {
 
     end = @edges.next_index_of(kept.at(i + 1), start)
     bin = @sum_of_bins(start, end)
-    proof equal_edges_span_the_same(
-      self,
-      bin,
-      @edges.at(start),
-      @edges.at(end),
-      kept.at(i),
-      kept.at(i + 1),
-    )
+    proof equal_ends_span(self, bin, ends(@edges, start, end), ends(kept, i, i + 1))
     bins.push(bin)
     start = end
   }

@@ -187,17 +187,11 @@ pub fn merged_cheapest(layout: Layout, ours: [Case], theirs: [Case], prices: Pri
     }
   } by {
     if card.thresholds().find(threshold) is some(i) {
-      equal_thresholds_cost_the_same(ours + theirs, card.thresholds()[i], threshold, prices)
+      scorecard.flagging_alike_costs_alike(ours + theirs, prices, card.thresholds()[i], threshold)
     }
   }
 
   best
-}
-
-// Equal floats needn't be identical, since 0.0 == -0.0.
-proof fn equal_thresholds_cost_the_same(cases: [Case], a: F64, b: F64, prices: Prices) {
-  require a == b
-  claim true_cost(cases, a, prices) == true_cost(cases, b, prices)
 }
 
 pub fn merged_cost_floor(

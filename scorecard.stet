@@ -23,6 +23,7 @@ part proofs/floor
 part proofs/groups
 part proofs/joining
 part proofs/pairs
+part proofs/signed_zero
 part proofs/subtracting
 
 pub type Probability = edges.Probability

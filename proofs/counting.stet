@@ -72,29 +72,6 @@ proof fn summaries_add(a: Scorecard, b: Scorecard, both: Scorecard, ours: [Case]
   require every i, bin in both.bins { bin.is_sum_of(a.bins[i], b.bins[i]) }
   claim both.summarizes(ours + theirs)
 
-  prove every i, bin in both.bins {
-    bin.holds(ours + theirs, a.edges.at(i), a.edges.at(i + 1))
-  } by {
-    equal_edges_hold_the_same(
-      b.bins[i],
-      theirs,
-      b.edges.at(i),
-      b.edges.at(i + 1),
-      a.edges.at(i),
-      a.edges.at(i + 1),
-    )
-  }
-}
-
-// Equal floats needn't be identical, since 0.0 == -0.0.
-proof fn equal_edges_hold_the_same(
-  bin: Bin,
-  cases: [Case],
-  low: F64,
-  high: F64,
-  other_low: F64,
-  other_high: F64,
-) {
-  require bin.holds(cases, low, high), low == other_low, high == other_high
-  claim bin.holds(cases, other_low, other_high)
+  equal_edges_hold(b, a.edges, theirs)
+  prove every i, bin in both.bins { bin.holds(ours + theirs, a.edges.at(i), a.edges.at(i + 1)) }
 }

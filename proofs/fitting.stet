@@ -26,24 +26,10 @@ proof fn one_more_fits(before: Bin, after: Bin, probability: Probability, low: F
   ticks_keep_order(probability, highest_below(high))  // The same goes for the top of the bin.
 }
 
-// Equal floats needn't be identical, since 0.0 == -0.0.
-proof fn equal_edges_fit_the_same(bin: Bin, low: F64, high: F64, other_low: F64, other_high: F64) {
-  require bin.fits_between(low, high), low == other_low, high == other_high
-  claim bin.fits_between(other_low, other_high)
-
-  ticks_keep_order(other_low, low)
-}
-
 proof fn sums_fit(a: Scorecard, b: Scorecard, bins: [Bin]) {
   require a.edges == b.edges, bins.size == a.bins.size
   require every i, bin in bins { bin.is_sum_of(a.bins[i], b.bins[i]) }
-  claim every i, bin in bins { bin.fits_between(a.edges.at(i), a.edges.at(i + 1)) } by {
-    equal_edges_fit_the_same(
-      b.bins[i],
-      b.edges.at(i),
-      b.edges.at(i + 1),
-      a.edges.at(i),
-      a.edges.at(i + 1),
-    )
-  }
+  claim every i, bin in bins { bin.fits_between(a.edges.at(i), a.edges.at(i + 1)) }
+
+  equal_edges_fit(b, a.edges)
 }

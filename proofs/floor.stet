@@ -60,13 +60,6 @@ proof fn named_bin_is_ours(
   }
 }
 
-// Equal floats needn't be identical, since 0.0 == -0.0.
-proof fn equal_bins_are_alike(cases: [Case], prices: Prices, a: BinEdges, b: BinEdges) {
-  require a == b
-  claim a.can_be_split() == b.can_be_split()
-  claim a.luckiest_cost(cases, prices) == b.luckiest_cost(cases, prices)
-}
-
 proof fn tables_stand_for_bins(
   card: Scorecard,
   cases: [Case],
@@ -93,7 +86,7 @@ proof fn luckiest_is_least(cases: [Case], prices: Prices, bin: BinEdges, thresho
 }
 
 // Two thresholds cost the same if they flag the same probabilities.
-proof fn flagging_alike_costs_alike(cases: [Case], prices: Prices, a: F64, b: F64) {
+pub proof fn flagging_alike_costs_alike(cases: [Case], prices: Prices, a: F64, b: F64) {
   require a == b or (a <= 0.0 and b <= 0.0) or (a > 1.0 and b > 1.0)
   claim true_cost(cases, a, prices) == true_cost(cases, b, prices)
 

@@ -51,21 +51,6 @@ proof fn spans_one_more(card: Scorecard, before: Bin, after: Bin, low: F64, inde
   }
 }
 
-// Equal floats needn't be identical, since 0.0 == -0.0.
-proof fn equal_edges_span_the_same(
-  card: Scorecard,
-  bin: Bin,
-  low: F64,
-  high: F64,
-  other_low: F64,
-  other_high: F64,
-) {
-  require card.spans(bin, low, high), low == other_low, high == other_high
-  claim card.spans(bin, other_low, other_high)
-
-  equal_edges_fit_the_same(bin, low, high, other_low, other_high)
-}
-
 // A scorecard is settled by its edges and its cases, however it came by them.
 pub proof fn alike_cards_are_equal(a: Scorecard, b: Scorecard, cases: [Case]) {
   require a.summarizes(cases), b.summarizes(cases)
@@ -78,16 +63,8 @@ pub proof fn alike_cards_are_equal(a: Scorecard, b: Scorecard, cases: [Case]) {
   prove a.edges.is_part_of(b.edges) and b.edges.is_part_of(a.edges)
 
   edges.same_edges_are_equal(a.edges, b.edges)
-  prove every i, bin in b.bins { bin == a.bins[i] } by {
-    equal_edges_hold_the_same(
-      bin,
-      cases,
-      b.edges.at(i),
-      b.edges.at(i + 1),
-      a.edges.at(i),
-      a.edges.at(i + 1),
-    )
-  }
+  equal_edges_hold(b, a.edges, cases)
+  prove every i, bin in b.bins { bin == a.bins[i] }
 
   totals_are_exact(a, cases)
   totals_are_exact(b, cases)

@@ -95,18 +95,7 @@ proof fn summaries_subtract(
   claim both.has_enough_for(taken) and both.fits_without(taken)
   claim if both.is_sum_of(left, taken) { left.summarizes(before + after) }
 
-  prove every i, bin in taken.bins {
-    bin.holds(theirs, both.edges.at(i), both.edges.at(i + 1))
-  } by {
-    equal_edges_hold_the_same(
-      bin,
-      theirs,
-      taken.edges.at(i),
-      taken.edges.at(i + 1),
-      both.edges.at(i),
-      both.edges.at(i + 1),
-    )
-  }
+  equal_edges_hold(taken, both.edges, theirs)
 
   prove every i, bin in both.bins {
     bin.holds_besides(taken.bins[i], before + after, both.edges.at(i), both.edges.at(i + 1))
@@ -131,13 +120,5 @@ pub proof fn a_part_can_be_taken_out(both: Scorecard, rest: Scorecard, taken: Sc
   require both.is_sum_of(rest, taken)
   claim both.has_enough_for(taken) and both.fits_without(taken)
 
-  prove every i, bin in taken.bins { both.bin_fits_without(i, bin) } by {
-    equal_edges_fit_the_same(
-      rest.bins[i],
-      rest.edges.at(i),
-      rest.edges.at(i + 1),
-      both.edges.at(i),
-      both.edges.at(i + 1),
-    )
-  }
+  equal_edges_fit(rest, both.edges)
 }
