@@ -22,6 +22,7 @@ part proofs/fitting
 part proofs/floor
 part proofs/groups
 part proofs/joining
+part proofs/merging
 part proofs/pairs
 part proofs/signed_zero
 part proofs/subtracting

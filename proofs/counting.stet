@@ -48,7 +48,7 @@ pub proof fn totals_are_exact(card: Scorecard, cases: [Case]) {
 
   bins_add_up(card, cases, card.bins.size)
   all_are_below_infinity(cases, true)
-  all_are_below_infinity(cases, false)  // The same goes for the negative cases.
+  all_are_below_infinity(cases, false)
 }
 
 proof fn table_is_exact(card: Scorecard, cases: [Case], index: Int, row: Confusion) {
@@ -64,14 +64,4 @@ proof fn table_is_exact(card: Scorecard, cases: [Case], index: Int, row: Confusi
 proof fn every_table_is_exact(card: Scorecard, cases: [Case], rows: [Confusion]) {
   require card.summarizes(cases), every i, row in rows { card.is_table_at(i, row) }
   claim every i, row in rows { row.is_exact_for(cases) } by { table_is_exact(card, cases, i, row) }
-}
-
-proof fn summaries_add(a: Scorecard, b: Scorecard, both: Scorecard, ours: [Case], theirs: [Case]) {
-  require a.summarizes(ours), b.summarizes(theirs)
-  require a.edges == b.edges, identical(both.edges, a.edges)
-  require every i, bin in both.bins { bin.is_sum_of(a.bins[i], b.bins[i]) }
-  claim both.summarizes(ours + theirs)
-
-  equal_edges_hold(b, a.edges, theirs)
-  prove every i, bin in both.bins { bin.holds(ours + theirs, a.edges.at(i), a.edges.at(i + 1)) }
 }

@@ -1,5 +1,5 @@
-// Why adding and merging keep each bin's predictions between its edges, so that reading JSON can
-// insist on it without refusing a scorecard that was really counted.
+// Why adding a case keeps its bin's predictions between its edges, so that reading JSON can insist
+// on it without refusing a scorecard that was really counted.
 part of scorecard
 
 proof fn ticks_keep_order(a: Probability, b: Probability) {
@@ -23,13 +23,5 @@ proof fn one_more_fits(before: Bin, after: Bin, probability: Probability, low: F
   claim after.fits_between(low, high)
 
   ticks_keep_order(low, probability)
-  ticks_keep_order(probability, highest_below(high))  // The same goes for the top of the bin.
-}
-
-proof fn sums_fit(a: Scorecard, b: Scorecard, bins: [Bin]) {
-  require a.edges == b.edges, bins.size == a.bins.size
-  require every i, bin in bins { bin.is_sum_of(a.bins[i], b.bins[i]) }
-  claim every i, bin in bins { bin.fits_between(a.edges.at(i), a.edges.at(i + 1)) }
-
-  equal_edges_fit(b, a.edges)
+  ticks_keep_order(probability, highest_below(high))
 }

@@ -1,6 +1,10 @@
 // Why taking out leaves a scorecard that adds up, and is never refused for cases that are there.
 part of scorecard
 
+// `edge_margin` for ticks that are still floats. It leaves room for the rounding of their
+// difference, which is less than one tick, and for truncating them.
+const float_margin = F64(edge_margin - 2)
+
 proof fn floats_are_close(edge: Probability) {
   require edge > 0.0
   claim ticks(edge) - edge_margin <= ticks(highest_below(edge))
@@ -11,11 +15,18 @@ proof fn floats_are_close(edge: Probability) {
     lower = edge - gap
     prove 0.0 <= lower < edge
     ticks_keep_order(lower, highest_below(edge))
-    prove edge * ticks_in_one - lower * ticks_in_one <= 3500.0
+    prove edge * ticks_in_one - lower * ticks_in_one <= float_margin
     truncating_keeps_close(lower * ticks_in_one, edge * ticks_in_one)
   } else {
     ticks_keep_order(edge, gap)
   }
+}
+
+proof fn truncating_keeps_close(a: F64, b: F64) {
+  require 0.0 <= a <= b <= F64(ticks_in_one), b - a <= float_margin
+  claim a.to_int(0, ticks_in_one) is some(lower)
+    and b.to_int(0, ticks_in_one) is some(higher)
+    and higher - edge_margin <= lower
 }
 
 proof fn last_bin_always_fits(card: Scorecard, taken: Scorecard) {
@@ -31,13 +42,6 @@ proof fn differences_fit(both: Scorecard, taken: Scorecard, left: [Bin]) {
   claim left.sum(bin => bin.negatives) == both.negatives - taken.negatives
 }
 
-proof fn truncating_keeps_close(a: F64, b: F64) {
-  require 0.0 <= a <= b <= F64(ticks_in_one), b - a <= 3500.0
-  claim a.to_int(0, ticks_in_one) is some(lower)
-    and b.to_int(0, ticks_in_one) is some(higher)
-    and higher - edge_margin <= lower
-}
-
 proof fn real_cases_fit(cases: [Case], low: F64, high: F64) {
   require 0.0 <= low <= 1.0, low < high
   decreases cases.size
@@ -50,7 +54,7 @@ proof fn real_cases_fit(cases: [Case], low: F64, high: F64) {
     real_cases_fit(cases[..cases.size - 1], low, high)
     if low <= case.probability < high {
       ticks_keep_order(low, case.probability)
-      ticks_keep_order(case.probability, highest_below(high))  // The same goes for the top.
+      ticks_keep_order(case.probability, highest_below(high))
     }
   }
 }
