@@ -43,6 +43,8 @@ spec fn ticks_between(cases: [Case], low: F64, high: F64) -> Int {
 // Predictions *fit* if they could all be between the edges. That is, their sum is from what it
 // would be if they were all as low as the bin allows, to what it would be if they were all as high.
 spec fn predictions_fit(count: Int, sum: Int, low: F64, high: F64) -> Bool {
+  opaque  // Otherwise the proof of `reads_back` gets lost in this arithmetic.
+
   0.0 <= low <= 1.0
     and low < high
     and count * ticks(low) <= sum <= count * ticks(highest_below(high))
