@@ -318,19 +318,13 @@ pub fn window(layout: Layout, days: [List<Case>], length: Int) -> Scorecard {
     oldest = max(0, night - length)
     prove identical(cases_of(days[oldest..night + 1]), cases_of(days[oldest..night]) + day)
     running.merge(saved_and_read(card_of(layout, day)))
-    prove running.summarizes(cases_of(days[oldest..night + 1]))
     if night >= length {
       prove identical(
         cases_of(days[oldest..night + 1]),
         days[oldest] + cases_of(days[oldest + 1..night + 1]),
       )
 
-      // `take_out`'s claim is about cases in the middle of a list, and none comes before these.
-      spec rest = cases_of(days[oldest + 1..night + 1])
-      spec no_cases: List<Case> = []
-      prove running.summarizes(no_cases + days[oldest] + rest)
       running.take_out(saved_and_read(card_of(layout, days[oldest])))
-      prove running.summarizes(no_cases + rest)
     }
 
     running = saved_and_read(running)

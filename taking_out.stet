@@ -68,8 +68,9 @@ pub fn Scorecard.take_out(edit self, other: Scorecard) fails TakeOutError {
   if not all_fit { fail :different_predictions }
 
   for i, edit bin in @bins {
+    // The bins so far have lost just the other's cases, and the rest are as they were.
     invariant @bins.size == other.bins.size
-    invariant every j in 0..i { (old @bins)[j].is_sum_of(@bins[j], other.bins[j]) }
+      and every j in 0..i { (old @bins)[j].is_sum_of(@bins[j], other.bins[j]) }
     invariant every j in i..@bins.size { @bins[j] == (old @bins)[j] }
 
     bin = bin.minus(other.bins[i])

@@ -23,8 +23,9 @@ proof fn below_or_from(cases: [Case], is_positive: Bool, threshold: F64) {
     == count_below(cases, is_positive, threshold) + count_from(cases, is_positive, threshold)
 }
 
-proof fn all_are_below_infinity(cases: [Case], is_positive: Bool) {
-  claim count_below(cases, is_positive, F64.infinity()) == count_all(cases, is_positive)
+proof fn all_are_below_infinity(cases: [Case]) {
+  claim count_below(cases, true, F64.infinity()) == count_all(cases, true)
+  claim count_below(cases, false, F64.infinity()) == count_all(cases, false)
 }
 
 proof fn bins_add_up(card: Scorecard, cases: [Case], index: Int) {
@@ -47,8 +48,7 @@ pub proof fn totals_are_exact(card: Scorecard, cases: [Case]) {
   claim card.positives == count_all(cases, true) and card.negatives == count_all(cases, false)
 
   bins_add_up(card, cases, card.bins.size)
-  all_are_below_infinity(cases, true)
-  all_are_below_infinity(cases, false)
+  all_are_below_infinity(cases)
 }
 
 proof fn table_is_exact(card: Scorecard, cases: [Case], index: Int, row: Confusion) {

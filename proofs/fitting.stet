@@ -16,12 +16,21 @@ proof fn truncating_keeps_order(a: F64, b: F64) {
     and lower <= higher
 }
 
+proof fn one_prediction_fits(probability: Probability, low: F64, high: F64) {
+  require 0.0 <= low <= probability < high
+  claim ticks(low) <= ticks(probability) <= ticks(highest_below(high))
+
+  ticks_keep_order(low, probability)
+
+  // It's below `high`, so it's at most the last float there.
+  ticks_keep_order(probability, highest_below(high))
+}
+
 proof fn one_more_fits(before: Bin, after: Bin, probability: Probability, low: F64, high: F64) {
   require before.fits_between(low, high), low <= probability < high
   require after.positives + after.negatives == before.positives + before.negatives + 1
   require after.predicted_ticks == before.predicted_ticks + ticks(probability)
   claim after.fits_between(low, high)
 
-  ticks_keep_order(low, probability)
-  ticks_keep_order(probability, highest_below(high))
+  one_prediction_fits(probability, low, high)
 }

@@ -32,7 +32,7 @@ proof fn next_pairs_fit(bins: [Bin], index: Int) {
 
   // The pairs are at most the product of these two, which each fit in an Int.
   prove bins[..index + 1].sum(bin => bin.positives) <= Int.max_value()
-  prove bins[..index + 1].sum(bin => bin.negatives) <= Int.max_value()
+    and bins[..index + 1].sum(bin => bin.negatives) <= Int.max_value()
 }
 
 // The wins of just the positive cases that are below an edge, against all of `others`.

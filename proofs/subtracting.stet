@@ -52,10 +52,7 @@ proof fn real_cases_fit(cases: [Case], low: F64, high: F64) {
 
   if cases.last() is some(case) {
     real_cases_fit(cases[..cases.size - 1], low, high)
-    if low <= case.probability < high {
-      ticks_keep_order(low, case.probability)
-      ticks_keep_order(case.probability, highest_below(high))
-    }
+    if low <= case.probability < high { one_prediction_fits(case.probability, low, high) }
   }
 }
 
