@@ -1,6 +1,7 @@
 import math
 import scorecard { Calibration, Case, Scorecard }
-import ./samples { Sample, add_many, card_with }
+import ./cards { add_many, card_with }
+import ./samples { Sample }
 
 test "each row is what keeping every case would give" (sample: Sample) {
   edges = sample.thresholds()
@@ -31,7 +32,7 @@ test "the predicted rate is the mean prediction, and not the middle of the bin" 
 test "the mean doesn't drift, however many cases there are" {
   probability = each(0.001, 0.1, 0.7, 0.9999999999999999, 1.0)
   var card = Scorecard(1)
-  add_many(edit card, 1, Case { probability, is_positive: true }, each(3, Int.max_value()))
+  add_many(edit card, Case { probability, is_positive: true }, each(3, Int.max_value()))
   expect card.calibration().filter_map(row => row.predicted) == [probability]
 }
 

@@ -1,11 +1,13 @@
-import json
 import scorecard { Case, NotAnEdge, Scorecard }
-import ./samples { Sample, add_many, counts, fine_card, started_with, with_overconfident_cases }
+import ./cards {
+  add_many, counts, filled, fine_card, overconfident_cases, saved_and_read, started_with,
+}
+import ./samples { Sample }
 
 test "coarsening gives the scorecard that started with those edges, and leaves the fine one" {
   fine = fine_card()
   coarse = fine.coarsened_to([0.5, 0.999])
-  expect coarse == with_overconfident_cases(Scorecard.with_edges([0.5, 0.999]))
+  expect coarse == filled(Scorecard.with_edges([0.5, 0.999]), overconfident_cases())
   expect counts(coarse) == [3, 2, 3, 0]
   expect fine == fine_card()
 }
@@ -18,12 +20,12 @@ test "any of a scorecard's edges can be kept" (sample: Sample, choices: u64) {
 
   coarse = sample.card().coarsened_to(chosen)
   expect coarse == started_with(chosen, sample.cases())
-  expect json.decode<Scorecard>(json.encode(coarse)) == coarse
+  expect saved_and_read(coarse) == coarse
 }
 
 test "0 and 1 are kept, whether or not they were chosen" {
   chosen: List<F64> = each([], [0.0], [1.0], [-0.0, 1.0])
-  expect fine_card().coarsened_to(chosen) == with_overconfident_cases(Scorecard(1))
+  expect fine_card().coarsened_to(chosen) == filled(Scorecard(1), overconfident_cases())
 }
 
 test "a number that isn't an edge is refused, as is one that's out of order" {
@@ -48,8 +50,8 @@ test "a refusal names the first number that's wrong, and why" {
 test "a full scorecard can be coarsened" {
   var fine = Scorecard(4), coarse = Scorecard(2)
   for (probability, times) in [(0.5, 1 << 62), (0.9999999999999999, (1 << 62) - 1)] {
-    add_many(edit fine, 4, Case { probability, is_positive: true }, times)
-    add_many(edit coarse, 2, Case { probability, is_positive: true }, times)
+    add_many(edit fine, Case { probability, is_positive: true }, times)
+    add_many(edit coarse, Case { probability, is_positive: true }, times)
   }
 
   expect fine.coarsened_to([0.5]) == coarse

@@ -1,9 +1,10 @@
 import json
 import scorecard { BinEdges, Bounds, Case, Confusion, CostFloor, Pairs, Prices, Scorecard }
-import ./samples {
-  Sample, add_many, card_with, example_card, fine_card, started_with, thresholds,
-  with_overconfident_cases,
+import ./cards {
+  add_many, card_with, example_card, filled, fine_card, overconfident_cases, saved_and_read,
+  started_with, thresholds, with_negative_zero,
 }
+import ./samples { Sample }
 
 fn older_card() -> Scorecard { card_with(4, positives: [0.8], negatives: [0.3]) }
 
@@ -12,7 +13,7 @@ test "combining gives the edges that both have, and the cases of both" (a: Sampl
   both = a.card().combined_with(b.card())
   expect both == started_with(common, a.cases() + b.cases())
   expect both == b.card().combined_with(a.card())
-  expect json.decode<Scorecard>(json.encode(both)) == both
+  expect saved_and_read(both) == both
 }
 
 test "scorecards that won't merge can be combined, in either order" {
@@ -33,7 +34,7 @@ test "scorecards that won't merge can be combined, in either order" {
 }
 
 test "an older scorecard keeps all its edges if the other has them, and still merges" {
-  finer = with_overconfident_cases(Scorecard.with_crowded_edges(digits: 2, places: 6))
+  finer = filled(Scorecard.with_crowded_edges(digits: 2, places: 6), overconfident_cases())
   var both = older_card().combined_with(finer)
   expect thresholds(both) == [0.0, 0.25, 0.5, 0.75, 1.0, F64.infinity()]
   expect both.confusion_at(0.25) == Confusion {
@@ -44,10 +45,10 @@ test "an older scorecard keeps all its edges if the other has them, and still me
     true_negatives: 2,
   }
 
-  expect json.decode<Scorecard>(json.encode(both)) == both
+  expect saved_and_read(both) == both
 
   both.merge(older_card())
-  expect both == with_overconfident_cases(card_with(4, [0.8, 0.8], [0.3, 0.3]))
+  expect both == filled(card_with(4, [0.8, 0.8], [0.3, 0.3]), overconfident_cases())
 }
 
 test "a scorecard that's combined with itself has each case twice" {
@@ -63,14 +64,14 @@ test "a scorecard that's combined with itself has each case twice" {
 }
 
 test "either order saves as the same text, even if one was read with an edge of -0.0" {
-  signed = json.decode<Scorecard>(json.encode(older_card()).replace("[0,", "[-0.0,"))
+  signed = with_negative_zero(older_card())
   expect json.encode(signed.combined_with(fine_card()))
     == json.encode(fine_card().combined_with(signed))
 }
 
 test "combining is refused only if there would be too many cases" {
   var large = Scorecard(2)
-  add_many(edit large, 2, Case { probability: 0.7, is_positive: true }, Int.max_value() - 2)
+  add_many(edit large, Case { probability: 0.7, is_positive: true }, Int.max_value() - 2)
   full = large.combined_with(older_card())
   expect full.total() == Int.max_value()
   expect full.combined_with(Scorecard(3)).total() == Int.max_value()

@@ -1,5 +1,6 @@
 import scorecard { Case, Confusion, Scorecard }
-import ./samples { Sample, card_with }
+import ./cards { card_with }
+import ./samples { Sample }
 
 fn counted_by_hand(cases: [Case], threshold: F64) -> Confusion {
   flagged = cases.filter(case => case.probability >= threshold)

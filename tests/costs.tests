@@ -1,5 +1,6 @@
 import scorecard { Case, Prices, Scorecard }
-import ./samples { Sample, add_many, bill, card_with }
+import ./cards { add_many, card_with }
+import ./samples { Sample, bill }
 
 test "no edge is cheaper, and no higher edge is as cheap" (sample: Sample, prices: Prices) {
   best = sample.card().cheapest(prices)
@@ -31,8 +32,8 @@ test "with no cases, or no prices, nothing is flagged" {
 
 test "the largest costs are told apart, though floats couldn't" {
   var card = Scorecard(2)
-  add_many(edit card, 2, Case { probability: 0.5, is_positive: true }, 1 << 62)
-  add_many(edit card, 2, Case { probability: 0.5, is_positive: false }, (1 << 62) - 1)
+  add_many(edit card, Case { probability: 0.5, is_positive: true }, 1 << 62)
+  add_many(edit card, Case { probability: 0.5, is_positive: false }, (1 << 62) - 1)
   prices = Prices { false_positive: Int.max_value(), false_negative: Int.max_value() }
   expect card.cheapest(prices).threshold == 0.5
   expect card.cheapest(prices).cost(prices) == i128(Int.max_value()) * ((1 << 62) - 1)

@@ -1,6 +1,5 @@
-import json
 import scorecard { Scorecard }
-import ./samples { thresholds }
+import ./cards { saved_and_read, thresholds }
 
 fn typed(units: Int, places: Int) -> F64 {
   "0.{units.zero_pad(places)}".to_float() else panic("it's a number")
@@ -73,5 +72,5 @@ test "a case on a crowded edge is flagged there, and the scorecard reads back" {
   card.add(edge, true)
   card.add(edge.nextafter(0.0), true)
   expect card.confusion_at(edge)?.true_positives == 1
-  expect json.decode<Scorecard>(json.encode(card)) == card
+  expect saved_and_read(card) == card
 }

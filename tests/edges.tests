@@ -1,6 +1,5 @@
-import json
 import scorecard { Scorecard }
-import ./samples { thresholds }
+import ./cards { thresholds, with_negative_zero }
 
 test "even edges are the decimals that a user would type, however fine they are" {
   places = each(1..=4)
@@ -15,7 +14,7 @@ test "scorecards with equal edges merge, however each was made" {
   var other = each(
     Scorecard.with_edges([0.5]),
     Scorecard.with_edges([-0.0, 0.5, 1.0]),
-    json.decode<Scorecard>(json.encode(Scorecard(2)).replace("[0,", "[-0.0,")),
+    with_negative_zero(Scorecard(2)),
   )
   other.add(-0.0, true)
   card.merge(other)

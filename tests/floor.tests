@@ -1,5 +1,6 @@
 import scorecard { BinEdges, Case, CostFloor, Prices, Scorecard }
-import ./samples { Sample, add_many, bill, card_with, fine_card, with_overconfident_cases }
+import ./cards { add_many, card_with, filled, fine_card, overconfident_cases }
+import ./samples { Sample, bill }
 
 const even_prices = Prices { false_positive: 1, false_negative: 1 }
 
@@ -56,7 +57,7 @@ test "no threshold costs less than the floor" (sample: Sample, prices: Prices, o
 
 test "even edges hide a cheap threshold, which crowded ones find" {
   prices = Prices { false_positive: 5, false_negative: 1 }
-  even = with_overconfident_cases(Scorecard(10))
+  even = filled(Scorecard(10), overconfident_cases())
   expect even.cheapest(prices).threshold == F64.infinity()
   expect costs(even, prices) == (4, floor_in(1, 0.9, 1.0))
   expect fine_card().cheapest(prices).threshold == 0.9992
@@ -101,8 +102,8 @@ test "with no cases, or no prices, the floor is 0 and there's no bin" {
 test "the largest floors are exact" {
   var card = Scorecard(4)
   many = (1 << 62) - 1
-  add_many(edit card, 4, Case { probability: 0.1, is_positive: true }, many)
-  add_many(edit card, 4, Case { probability: 0.6, is_positive: false }, many - 1)
+  add_many(edit card, Case { probability: 0.1, is_positive: true }, many)
+  add_many(edit card, Case { probability: 0.6, is_positive: false }, many - 1)
   card.add(0.8, true)
   card.add(0.1, false)
   price = Int.max_value()

@@ -1,8 +1,8 @@
-import json
 import scorecard { BinEdges, Bounds, Case, CostFloor, Pairs, Prices, Scorecard, TooFewGroups }
-import ./samples {
-  Sample, add_many, card_with, counts, example_card, fine_card, started_with, thresholds,
+import ./cards {
+  add_many, card_with, counts, example_card, fine_card, saved_and_read, started_with, thresholds,
 }
+import ./samples { Sample }
 
 const infinity = F64.infinity()
 
@@ -25,7 +25,7 @@ fn group_edges(sample: Sample, groups: Int) -> List<F64> {
 test "each group ends at the lowest edge with its share below" (sample: Sample, groups: Groups) {
   grouped = sample.card().in_groups(groups)
   expect grouped == started_with(group_edges(sample, groups), sample.cases())
-  expect json.decode<Scorecard>(json.encode(grouped)) == grouped
+  expect saved_and_read(grouped) == grouped
 }
 
 test "eight cases make four equal groups, or three that are nearly equal" {
@@ -73,9 +73,9 @@ test "cases in one bin stay in one group" {
 test "a share is judged exactly, though floats couldn't" {
   // Of 2^63 - 1 cases, 2^62 - 1 are just under half.
   var card = Scorecard(4)
-  add_many(edit card, 4, Case { probability: 0.1, is_positive: false }, (1 << 62) - 1)
+  add_many(edit card, Case { probability: 0.1, is_positive: false }, (1 << 62) - 1)
   card.add(0.3, true)
-  add_many(edit card, 4, Case { probability: 0.6, is_positive: true }, (1 << 62) - 1)
+  add_many(edit card, Case { probability: 0.6, is_positive: true }, (1 << 62) - 1)
   expect thresholds(card.in_groups(2)) == [0.0, 0.5, 1.0, infinity]
   expect card.in_groups(Int.max_value()) == card
 }

@@ -1,7 +1,7 @@
 // Mixes every call that makes or changes a scorecard, and compares it with a kept list of cases.
-import json
 import scorecard { Case, Scorecard }
-import ./samples { Prediction, Sample, started_with, thresholds }
+import ./cards { filled, saved_and_read, started_with, thresholds }
+import ./samples { Prediction, Sample }
 
 type Step =
   | add(Prediction, Bool)
@@ -37,10 +37,10 @@ test "a scorecard holds just the cases that it accepted" (sample: Sample, histor
         other.add(0.5, true)
         expect card.merge(other) fails :different_edges
       }
-      :save_and_read => card = json.decode<Scorecard>(json.encode(card))
+      :save_and_read => card = saved_and_read(card)
     }
 
-    expect card == sample.card_of(kept)
+    expect card == filled(sample.empty_card(), kept)
     expect (card.positives, card.total()) == (kept.count(case => case.is_positive), kept.size)
   }
 }
@@ -73,7 +73,7 @@ test "coarsening and combining keep every case, in any order" (
         card = card.combined_with(other.card())
         kept += other.cases()
       }
-      :save_and_read => card = json.decode<Scorecard>(json.encode(card))
+      :save_and_read => card = saved_and_read(card)
     }
 
     expect card == started_with(thresholds(card), kept)
@@ -107,7 +107,7 @@ test "a day can be taken out whatever has happened since, as if it had never bee
         card.take_out(started_with(thresholds(card), days.remove(Int(position) % days.size)))
       }
       :group(extra) => card = card.in_groups(Int(extra) + 1)
-      :save_and_read => card = json.decode<Scorecard>(json.encode(card))
+      :save_and_read => card = saved_and_read(card)
     }
 
     expect card == started_with(thresholds(card), added + days.flat_map(day => day))

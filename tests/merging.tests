@@ -1,11 +1,12 @@
 import scorecard { Case, Scorecard }
-import ./samples { Sample, add_many }
+import ./cards { add_many, filled }
+import ./samples { Sample }
 
 test "merging gives what one scorecard would have, in any order" (sample: Sample, cut: u8) {
   cases = sample.cases()
   at = Int(cut) % (cases.size + 1)
-  var merged = sample.card_of(cases[at..].reversed())
-  merged.merge(sample.card_of(cases[..at]))
+  var merged = filled(sample.empty_card(), cases[at..].reversed())
+  merged.merge(filled(sample.empty_card(), cases[..at]))
   expect merged == sample.card()
 }
 
@@ -20,7 +21,7 @@ test "a scorecard with other edges is refused, even if it has as many" {
 test "a full scorecard refuses more, and keeps what it has" {
   var card = Scorecard(2), one = Scorecard(2)
   one.add(0.1, false)
-  add_many(edit card, 2, Case { probability: 0.7, is_positive: true }, Int.max_value() - 1)
+  add_many(edit card, Case { probability: 0.7, is_positive: true }, Int.max_value() - 1)
   card.merge(one)
   full = copy card
 

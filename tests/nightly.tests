@@ -5,7 +5,8 @@ import scorecard { Prices, Scorecard }
 import sim
 import system { FakeDisk }
 import tasks
-import ./samples { Prediction, card_with }
+import ./cards { card_with }
+import ./samples { Prediction }
 
 with Fs, Disk, FileInfo, FileControl = FakeDisk.new()
 

@@ -1,6 +1,7 @@
 import json
 import scorecard { Bounds, Case, Pairs, Scorecard }
-import ./samples { Sample, add_many, card_with }
+import ./cards { add_many, card_with }
+import ./samples { Sample }
 
 // Counts the pairs that pass a test of the positive case's score and the negative one's.
 fn count_pairs(cases: [Case], passes: fn(F64, F64) -> Bool) -> Int {
@@ -57,8 +58,8 @@ test "the bounds are rounded outward" {
 
 test "one misranked case in a full scorecard keeps the lower bound under 1" {
   var card = card_with(2, positives: [], negatives: [1.0])
-  add_many(edit card, 2, Case { probability: 0.5, is_positive: true }, (1 << 62) - 1)
-  add_many(edit card, 2, Case { probability: 0.0, is_positive: false }, (1 << 62) - 1)
+  add_many(edit card, Case { probability: 0.5, is_positive: true }, (1 << 62) - 1)
+  add_many(edit card, Case { probability: 0.0, is_positive: false }, (1 << 62) - 1)
   expect card.total() == Int.max_value()
   expect card.ranking_score() == Bounds { low: 0.999_999_999_999, high: 1 }
 }
@@ -70,9 +71,9 @@ test "one pair in four trillion keeps a bound off 1, or off 0" {
   )
 
   var card = Scorecard(10)
-  add_many(edit card, 10, Case { probability: 0.9, is_positive }, 1_999_999)
+  add_many(edit card, Case { probability: 0.9, is_positive }, 1_999_999)
   card.add(0.2, is_positive)
-  add_many(edit card, 10, Case { probability: 0.1, is_positive: not is_positive }, 1_999_999)
+  add_many(edit card, Case { probability: 0.1, is_positive: not is_positive }, 1_999_999)
   card.add(0.3, not is_positive)
   expect card.pairs() == Pairs { all: 4_000_000_000_000, won, undecided: 0 }
   expect card.ranking_score() == bounds

@@ -2,7 +2,7 @@
 import scorecard { Bounds, Prices, Scorecard }
 import sim
 import tasks
-import ./samples { card_with }
+import ./cards { card_with }
 
 test "the example's cases give wider bounds in ten even steps" {
   card = card_with(10, positives: [0.95, 0.72, 0.35], negatives: [0.05, 0.31, 0.64])

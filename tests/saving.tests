@@ -1,6 +1,7 @@
 import json
 import scorecard { Case, Scorecard }
-import ./samples { Sample, add_many, card_with }
+import ./cards { add_many, card_with, saved_and_read }
+import ./samples { Sample }
 
 const saved = `{"edges":{"starts":[0,0.5,1]},"bins":[`
   + `{"positives":0,"negatives":1,"predicted_ticks":"1152921504606846976"},`
@@ -20,7 +21,7 @@ test "the saved format stays the same" {
 }
 
 test "a scorecard reads back as it was" (sample: Sample) {
-  expect json.decode<Scorecard>(json.encode(sample.card())) == sample.card()
+  expect saved_and_read(sample.card()) == sample.card()
 }
 
 test "a scorecard that doesn't add up is refused, with the reason" {
@@ -85,6 +86,6 @@ test "a bin may hold its lowest or its highest predictions, and not one tick mor
 test "a full scorecard reads back as it was" {
   var card = Scorecard(2)
   probability = each(0.0, 0.49999999999999994, 0.5, 0.9999999999999999, 1.0)
-  add_many(edit card, 2, Case { probability, is_positive: each(true, false) }, Int.max_value())
-  expect json.decode<Scorecard>(json.encode(card)) == card
+  add_many(edit card, Case { probability, is_positive: each(true, false) }, Int.max_value())
+  expect saved_and_read(card) == card
 }

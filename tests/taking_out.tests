@@ -1,6 +1,10 @@
 import json
 import scorecard { Calibration, Case, Confusion, Prices, Scorecard, TakeOutError }
-import ./samples { Prediction, Sample, card_with, example_card, started_with, thresholds }
+import ./cards {
+  add_many, card_with, cases_with, example_card, filled, saved_and_read, started_with, thresholds,
+  with_negative_zero,
+}
+import ./samples { Prediction, Sample }
 
 fn monday() -> Scorecard {
   card_with(10, positives: [0.95, 0.35], negatives: [0.05, 0.64])
@@ -91,16 +95,15 @@ test "cases can be taken out of a grouped scorecard once they're coarsened to it
 }
 
 test "equal edges are enough, however they were made" {
-  var card = Scorecard.with_crowded_edges(digits: 2, places: 2)
-  for probability in [0.95, 0.35, 0.92, 0.72] { card.add(probability, true) }
-  for probability in [0.05, 0.64, 0.31] { card.add(probability, false) }
+  cases = cases_with(positives: [0.95, 0.35, 0.92, 0.72], negatives: [0.05, 0.64, 0.31])
+  var card = filled(Scorecard.with_crowded_edges(digits: 2, places: 2), cases)
   card.take_out(card_with(100, positives: [0.95, 0.35], negatives: [0.05, 0.64]))
   expect card.total() == 3
   expect card == card_with(100, positives: [0.92, 0.72], negatives: [0.31])
 }
 
 test "an edge that was read as -0.0 is the same as 0" {
-  signed = json.decode<Scorecard>(json.encode(monday()).replace("[0,", "[-0.0,"))
+  signed = with_negative_zero(monday())
   var card = merged([monday(), tuesday()])
   card.take_out(signed)
   expect json.encode(card) == json.encode(tuesday())
@@ -108,12 +111,12 @@ test "an edge that was read as -0.0 is the same as 0" {
 
 test "two saved totals give what happened between them" {
   var server = monday()
-  earlier = json.encode(server)
+  earlier = saved_and_read(server)
   for probability in [0.92, 0.72, 1.0] { server.add(probability, true) }
   for probability in [0.31, 0.0] { server.add(probability, false) }
 
-  var between = json.decode<Scorecard>(json.encode(server))
-  between.take_out(json.decode<Scorecard>(earlier))
+  var between = saved_and_read(server)
+  between.take_out(earlier)
   expect between == merged([tuesday(), wednesday()])
 }
 
@@ -125,10 +128,8 @@ fn day_number(day: Int) -> Scorecard {
 }
 
 test "a restart from zero may not show in two totals, so a server has to go on from its last" {
-  saved = json.encode(card_with(10, [0.95], []))
-  earlier = json.decode<Scorecard>(saved)
-
-  var from_zero = Scorecard(10), resumed = json.decode<Scorecard>(saved)
+  earlier = saved_and_read(card_with(10, [0.95], []))
+  var from_zero = Scorecard(10), resumed = copy earlier
   for probability in [0.94, 0.96] {
     from_zero.add(probability, true)
     resumed.add(probability, true)
@@ -154,12 +155,8 @@ test "a 30-day window is still exact after 1,000 nights" {
 }
 
 test "taking a case out of a full scorecard makes room for just one" {
-  var card = card_with(10, [0.5], [])
-  for _ in 0..62 {
-    card.merge(copy card)
-    card.add(0.5, true)
-  }
-
+  var card = Scorecard(10)
+  add_many(edit card, Case { probability: 0.5, is_positive: true }, Int.max_value())
   expect card.total() == 9_223_372_036_854_775_807
   card.take_out(card_with(10, [0.5], []))
   expect card.total() == 9_223_372_036_854_775_806
@@ -258,7 +255,7 @@ test "taking out other cases changes nothing, or leaves a scorecard that reads b
     )
   )
 
-  other = sample.card_of(theirs)
+  other = filled(sample.empty_card(), theirs)
   card.take_out(other) catch error {
     expect error == if has_enough { :different_predictions } else { :too_few_cases }
     expect card == sample.card()
@@ -266,7 +263,7 @@ test "taking out other cases changes nothing, or leaves a scorecard that reads b
   }
 
   expect has_enough
-  expect json.decode<Scorecard>(json.encode(card)) == card
+  expect saved_and_read(card) == card
   card.merge(other)
   expect card == sample.card()
 }
