@@ -10,7 +10,9 @@ pub type Prediction = at(Tenths) | below(Tenths) | above(Tenths) | anywhere(scor
 pub type Steps = Int where 1 <= it <= 20
 pub type Layout = even(Steps) | chosen(List<Prediction>)
 
-pub data Sample { layout: Layout, draws: List<(Prediction, Bool)> }
+pub type Draws = List<(Prediction, Bool)>
+
+pub data Sample { layout: Layout, draws: Draws }
 
 pub fn Prediction.value(self) -> F64 {
   match self {
@@ -27,9 +29,11 @@ fn increasing(numbers: [F64]) -> List<F64> {
   sorted
 }
 
-pub fn Sample.cases(self) -> List<Case> {
-  @draws.map(((prediction, is_positive)) => Case { probability: prediction.value(), is_positive })
+pub fn cases_of(draws: Draws) -> List<Case> {
+  draws.map(((prediction, is_positive)) => Case { probability: prediction.value(), is_positive })
 }
+
+pub fn Sample.cases(self) -> List<Case> { cases_of(@draws) }
 
 pub fn Sample.empty_card(self) -> Scorecard {
   match @layout {
