@@ -12,9 +12,9 @@ cd "$work/user"
 stet add "$package" local/scorecard
 
 # Whatever the tests in tests/ do, a user should be able to do too.
-mkdir -p tests
-for file in "$package"/tests/*.tests; do
-  sed 's|^import scorecard|import local/scorecard|' "$file" > "tests/${file##*/}"
+mkdir -p tests/nightly
+for file in $(cd "$package" && ls tests/*.tests tests/nightly/*.tests); do
+  sed 's|^import scorecard|import local/scorecard|' "$package/$file" > "$file"
 done
 
 stet test

@@ -15,10 +15,9 @@ fail() {
 step=$(sed -n '/^## The last 30 days/,/^## Calls/p' README.md | sed -n '/^```stet/,/^```$/p' | grep -v '^```')
 
 # The other tests of the step run a copy of it, and say nothing of README.md unless the two match.
-case $(cat tests/nightly.tests) in
-  *"$(printf '%s\n' "$step" | grep -v '^import ')"*) ;;
-  *) fail "tests/nightly.tests should have the step just as README.md shows it" ;;
-esac
+shown=$(printf '%s\n' "$step" | sed '1,/^$/d')
+copied=$(sed '1,/^$/d; s/^pub //' tests/nightly/step.tests)
+[ "$shown" = "$copied" ] || fail "tests/nightly/step.tests should match README.md's nightly step"
 
 stet new "$work/user" tool empty
 cd "$work/user"
