@@ -1,15 +1,11 @@
 // Counts 400,000 messages from an overconfident spam filter, with even edges and with crowded ones
 // up to the finest, and compares each cost floor with the best threshold for the messages
 // themselves.
-import json
 import random
 import scorecard { Case, Prices, Scorecard }
+import ./checks { check, saved_and_read }
 
 const prices = Prices { false_positive: 100, false_negative: 1 }
-
-fn check(holds: Bool, rule: Str) {
-  if not holds { panic("it should be that {rule}") }
-}
 
 fn messages() -> List<Case> {
   var rng = random.new(1), cases = List<Case>()
@@ -54,7 +50,7 @@ fn main() {
   check(even.cost_floor(prices).bin?.low == 0.999, "even edges are too coarse near 1")
   check(crowded.cheapest(prices).cost(prices) * 100 <= best * 101, "crowded ones come within 1%")
 
-  check(json.decode<Scorecard>(json.encode(finest)) == finest, "the finest scorecard reads back")
+  check(saved_and_read(finest) == finest, "the finest scorecard reads back")
   check(finest.combined_with(Scorecard(1000)) == even, "it has all the even edges")
   nothing = Scorecard.with_crowded_edges(digits: 2, places: 9)
   check(finest.combined_with(nothing) == crowded, "it has all the other crowded edges")

@@ -1,14 +1,10 @@
 // Takes a scorecard with a million edges through saving, merging, coarsening, every report and
 // taking out. Each bin has a case at both of its ends, where rounding matters most. A call that
 // took quadratic time would never finish.
-import json
 import scorecard { Prices, Scorecard }
+import ./checks { check, saved_and_read }
 
 const steps = 1_000_000
-
-fn check(holds: Bool, rule: Str) {
-  if not holds { panic("it should be that {rule}") }
-}
 
 fn main() {
   var negatives = Scorecard(steps), positives = Scorecard(steps)
@@ -17,8 +13,8 @@ fn main() {
     positives.add((F64(i + 1) / F64(steps)).nextafter(0.0), true)
   }
 
-  var card = json.decode<Scorecard>(json.encode(negatives))
-  card.merge(json.decode<Scorecard>(json.encode(positives)))
+  var card = saved_and_read(negatives)
+  card.merge(saved_and_read(positives))
 
   for row in negatives.calibration() + positives.calibration() + card.calibration() {
     if row.predicted is some(rate) { check(row.low <= rate < row.high, "each rate is in its bin") }

@@ -1,4 +1,6 @@
 import scorecard { Case, Prices, Scorecard }
+import sim
+import tasks
 import ./cards { add_many, card_with }
 import ./samples { Sample, bill }
 
@@ -16,6 +18,13 @@ test "the threshold moves away from the dearer mistake" {
   card = card_with(10, positives: [0.35, 0.85], negatives: [0.15, 0.65])
   expect card.cheapest(Prices { false_positive: 1, false_negative: 5 }).threshold == 0.3
   expect card.cheapest(Prices { false_positive: 5, false_negative: 1 }).threshold == 0.8
+}
+
+test "the recommendation is a whole table, with its cost and its recall" {
+  card = card_with(10, positives: [0.95, 0.72, 0.35], negatives: [0.05, 0.31, 0.64])
+  prices = Prices { false_positive: 5, false_negative: 1 }
+  best = card.cheapest(prices)
+  expect (best.threshold, best.cost(prices), best.recall()) == (0.7, 1, some(2.0 / 3.0))
 }
 
 test "a classifier that is sure and wrong is best ignored" {
@@ -37,4 +46,10 @@ test "the largest costs are told apart, though floats couldn't" {
   prices = Prices { false_positive: Int.max_value(), false_negative: Int.max_value() }
   expect card.cheapest(prices).threshold == 0.5
   expect card.cheapest(prices).cost(prices) == i128(Int.max_value()) * ((1 << 62) - 1)
+}
+
+test "a negative price panics" {
+  sim.allow_panics(1)
+  (false_positive, false_negative) = each((-1, 1), (1, -1))
+  expect tasks.isolated(() => Prices { false_positive, false_negative }) fails tasks.StopReport(_)
 }

@@ -1,4 +1,3 @@
-import json
 import scorecard { Bounds, Case, Pairs, Scorecard }
 import ./cards { add_many, card_with }
 import ./samples { Sample }
@@ -79,19 +78,10 @@ test "one pair in four trillion keeps a bound off 1, or off 0" {
   expect card.ranking_score() == bounds
 }
 
-test "a scorecard that an earlier version saved keeps its text, and gives its bounds" {
-  saved = `{"edges":{"starts":[0,0.5,1]},"bins":[`
-    + `{"positives":1,"negatives":1,"predicted_ticks":"2305843009213693952"},`
-    + `{"positives":1,"negatives":0,"predicted_ticks":"3458764513820540928"},`
-    + `{"positives":0,"negatives":0,"predicted_ticks":"0"}],"positives":2,"negatives":1}`
-  card = json.decode<Scorecard>(saved)
-  expect json.encode(card) == saved
-  expect card.ranking_score() == Bounds { low: 0.5, high: 1 }
-}
-
-test "the bounds can be shown as percentages, and a month of them added up" {
+test "the bounds can be printed or shown as percentages, and a month of them added up" {
   card = card_with(10, positives: [0.95, 0.72, 0.35], negatives: [0.05, 0.31, 0.64])
   score = card.ranking_score() else panic("there are cases of both kinds")
+  expect "{score.low} to {score.high}" == "0.777777777777 to 0.888888888889"
   expect score.low * 100 == 77.777_777_777_7
   expect score.high * 100 == 88.888_888_888_9
   expect List.filled(30, score.low).sum() == 23.333_333_333_31

@@ -1,5 +1,5 @@
 import json
-import scorecard { Case, Scorecard }
+import scorecard { Bounds, Case, Scorecard }
 import ./cards { add_many, card_with, saved_and_read }
 import ./samples { Sample }
 
@@ -18,6 +18,16 @@ test "the saved format stays the same" {
   card = card_with(2, positives: [0.5, 0.75], negatives: [0.25])
   expect json.encode(card) == saved
   expect json.decode<Scorecard>(saved) == card
+}
+
+test "a scorecard that an earlier version saved keeps its text, and gives its bounds" {
+  older = `{"edges":{"starts":[0,0.5,1]},"bins":[`
+    + `{"positives":1,"negatives":1,"predicted_ticks":"2305843009213693952"},`
+    + `{"positives":1,"negatives":0,"predicted_ticks":"3458764513820540928"},`
+    + `{"positives":0,"negatives":0,"predicted_ticks":"0"}],"positives":2,"negatives":1}`
+  card = json.decode<Scorecard>(older)
+  expect json.encode(card) == older
+  expect card.ranking_score() == Bounds { low: 0.5, high: 1 }
 }
 
 test "a scorecard reads back as it was" (sample: Sample) {

@@ -120,13 +120,6 @@ test "two saved totals give what happened between them" {
   expect between == merged([tuesday(), wednesday()])
 }
 
-fn day_number(day: Int) -> Scorecard {
-  var card = Scorecard.with_crowded_edges(digits: 2, places: 9)
-  card.add(F64(day) / 1001.0, true)
-  card.add(1.0 / F64(day * day * day * day), false)
-  card
-}
-
 test "a restart from zero may not show in two totals, so a server has to go on from its last" {
   earlier = saved_and_read(card_with(10, [0.95], []))
   var from_zero = Scorecard(10), resumed = copy earlier
@@ -140,6 +133,13 @@ test "a restart from zero may not show in two totals, so a server has to go on f
 
   resumed.take_out(earlier)
   expect resumed == card_with(10, [0.94, 0.96], [])
+}
+
+fn day_number(day: Int) -> Scorecard {
+  var card = Scorecard.with_crowded_edges(digits: 2, places: 9)
+  card.add(F64(day) / 1001.0, true)
+  card.add(1.0 / F64(day * day * day * day), false)
+  card
 }
 
 test "a 30-day window is still exact after 1,000 nights" {

@@ -1,4 +1,7 @@
+// Even and chosen edges. crowding.tests has the crowded ones.
 import scorecard { Scorecard }
+import sim
+import tasks
 import ./cards { thresholds, with_negative_zero }
 
 test "even edges are the decimals that a user would type, however fine they are" {
@@ -34,4 +37,19 @@ test "a refusal names the first edge that's wrong" {
   )
 
   expect Scorecard.with_edges(chosen) fails error and "{error}" == message
+}
+
+test "fewer than 1 step panics" {
+  sim.allow_panics(1)
+  steps = each(0, -1)
+  expect tasks.isolated(() => Scorecard(steps).total()) fails tasks.StopReport(_)
+}
+
+test "an F32 prediction meets an F32 edge, though it can be just under the F64 one" {
+  probability: F32 = 0.7
+  var even = Scorecard(10), chosen = Scorecard.with_edges([F64(probability)])
+  even.add(probability, true)
+  chosen.add(probability, true)
+  expect even.confusion_at(0.7)?.true_positives == 0
+  expect chosen.confusion_at(probability)?.true_positives == 1
 }
