@@ -1,8 +1,14 @@
 # scorecard
 Judges a classifier, such as a spam filter or a defect detector, over more cases than you can store. Each case is a predicted probability and a true outcome, and is counted in a fixed bin. From the bins you get confusion tables, calibration, bounds on the ranking score (ROC AUC) and the cheapest threshold, with a floor on what any other threshold could have cost.
 
-Add it to a program with `stet add DIR local/scorecard`, where DIR is this folder.
-
+## Getting started
+Make a program and add the package to it, with `DIR` set to this folder's path.
+```sh
+stet new judge tool empty
+cd judge
+stet add "$DIR" local/scorecard
+```
+Put this in its src/main.stet. It counts six cases, and finds the cheapest threshold if a false positive costs five times as much as a false negative.
 ```stet
 import local/scorecard { Prices, Scorecard }
 
@@ -19,7 +25,8 @@ fn main() {
   Console.print("no threshold costs less than {card.cost_floor(prices).cost}")
 }
 ```
-```
+Then `stet run` prints:
+```text
 flag from 0.72, at a cost of 1
 recall 0.67
 AUC 0.888888888888 to 0.888888888889
@@ -37,6 +44,7 @@ To see what your edges may be costing you, compare `cheapest` with `cost_floor`.
 ## The last 30 days
 Each night, merge the new day with the running scorecard, and take out the day that's now too old. Nothing drifts, however many nights you do this.
 
+The program below does that. Make a new one as in Getting started, and put this in its src/main.stet.
 ```stet
 import io
 import json
@@ -79,7 +87,41 @@ fn nightly(day: Int, today: Scorecard) -> Scorecard {
   io.save("window-{day}.json", json.encode(window))
   window
 }
+
+fn main() -> u8 {
+  day = Env.args().first()?.to_int() else {
+    Log.line("usage: nightly DAY")
+    return 2
+  }
+
+  // Count the day's real cases here, with the same edges every night.
+  var today = Scorecard(10)
+  today.add(0.95, is_positive: true)
+  today.add(0.05, is_positive: false)
+
+  window = nightly(day, today)
+  Console.print("positives: {window.positives}, negatives: {window.negatives}")
+  0
+}
 ```
+It keeps its files in the folder that it's run in. It needs to write three kinds of file there, and also to list the folder. So add both of these lines to its package.stet, just under `limits src/main.stet`.
+```limits
+  may read .
+  may edit day-*.json, window-*.json, nightly.lock
+```
+Then build it, and run it once each night with the day's number.
+```sh
+stet build -o nightly
+./nightly 1
+./nightly 2
+```
+The two nights print:
+```text
+positives: 1, negatives: 1
+positives: 2, negatives: 2
+```
+The sample day has 10 even steps. Choose your real edges before night 1, since a night with other edges is refused.
+
 **A saved day is final, for as long as its file is kept.** Outcomes that come in late go in the next night's scorecard.
 - Running a night again with an equal scorecard gives the same window, so long as the files that it needs are still there. Any other scorecard is refused, and no saved scorecard changes.
 - Runs that overlap end as if one had followed the other. They take turns by locking the empty file nightly.lock, so leave that in place.

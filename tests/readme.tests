@@ -1,4 +1,4 @@
-// README.md's first example.
+// README.md's first example, call by call. test/first_example.sh runs its very text.
 import scorecard { Prices }
 import ./cards { example_card }
 
